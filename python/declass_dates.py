@@ -1,0 +1,72 @@
+"""Computes a classified file's review and declassification dates from its exemption codes.
+
+Dates are whole day numbers and periods are counts of days, so no calendar is involved. The dates
+follow the exemption table as it's written. Whether they obey the office's rules is for the caller
+to check.
+"""
+import csv
+import os
+from collections import namedtuple
+
+TABLE_FILE = "codes.csv"
+
+# A day number, and the exemption code that produced it.
+Deadline = namedtuple("Deadline", "day code")
+Dates = namedtuple("Dates", "review declassification")
+
+
+class UnknownCode(ValueError):
+    """A code that isn't in the table. Its position in the file's codes counts from 1."""
+
+    def __init__(self, text, position):
+        super().__init__(f"unknown code {text!r} at position {position}")
+        self.text = text
+        self.position = position
+
+
+def load_table(folder):
+    """Reads the exemption table in `folder`, and returns its rows by code."""
+    table = {}
+    with open(os.path.join(folder, TABLE_FILE), encoding="utf-8-sig", newline="") as file:
+        rows = csv.DictReader(file)
+        for column in ("code", "review_days", "declassify_days"):
+            if column not in (rows.fieldnames or []):
+                raise ValueError(f"{TABLE_FILE} has no column {column}")
+
+        for row in rows:
+            code = row["code"]
+            if code in table:
+                raise ValueError(f"{TABLE_FILE} lists code {code!r} twice")
+            table[code] = row
+
+    return table
+
+
+def compute_dates(table, origin, codes):
+    """Returns the Dates of a file that originated on day `origin` and carries `codes`.
+
+    It's reviewed when the first code calls for that, and declassified when the last code lapses.
+    If several codes give the same day, the one that comes first in `codes` is named.
+    """
+    if not codes:
+        raise ValueError("a file needs at least one exemption code")
+
+    for position, code in enumerate(codes, start=1):
+        if code not in table:
+            raise UnknownCode(code, position)
+
+    def deadlines(column):
+        return [Deadline(origin + _period(table[code], column), code) for code in codes]
+
+    return Dates(
+        review=min(deadlines("review_days"), key=lambda deadline: deadline.day),
+        declassification=max(deadlines("declassify_days"), key=lambda deadline: deadline.day),
+    )
+
+
+def _period(row, column):
+    # A period is parsed when it's used, so that one bad cell only holds up that code's files.
+    try:
+        return int(row[column])
+    except (TypeError, ValueError):
+        raise ValueError(f"{column} of code {row['code']!r} isn't a whole number") from None

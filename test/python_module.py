@@ -1,0 +1,68 @@
+#!/usr/bin/env python3
+"""Tests the Python module by itself, as any other Python program would call it."""
+import sys
+import tempfile
+import unittest
+from pathlib import Path
+
+sys.dont_write_bytecode = True
+sys.path.insert(0, str(Path(__file__).resolve().parent.parent / "python"))
+
+from declass_dates import UnknownCode, compute_dates, load_table
+
+HEADER = "code,review_days,declassify_days\n"
+
+
+def table_of(text):
+    with tempfile.TemporaryDirectory() as folder:
+        Path(folder, "codes.csv").write_bytes(text.encode())
+        return load_table(folder)
+
+
+TABLE = table_of(HEADER + "A,10,100\nB,20,200\nTWIN,10,100\nBACK,-5,-1\nBLANK,,100\n")
+
+
+class ComputeDates(unittest.TestCase):
+    def test_one_code_adds_its_periods_to_the_origin(self):
+        self.assertEqual(compute_dates(TABLE, 1000, ["A"]), ((1010, "A"), (1100, "A")))
+
+    def test_first_review_and_last_declassification_win_in_any_order(self):
+        for codes in (["A", "B"], ["B", "A"], ["B", "A", "B"]):
+            self.assertEqual(compute_dates(TABLE, -50, codes), ((-40, "A"), (150, "B")))
+
+    def test_a_tie_names_the_first_code(self):
+        self.assertEqual(compute_dates(TABLE, 0, ["TWIN", "A"]), ((10, "TWIN"), (100, "TWIN")))
+
+    def test_a_mistake_in_the_table_is_not_hidden(self):
+        self.assertEqual(compute_dates(TABLE, 0, ["BACK"]), ((-5, "BACK"), (-1, "BACK")))
+
+    def test_an_unknown_code_is_rejected_with_its_position(self):
+        for text in ("Z", "a", ""):
+            with self.assertRaises(UnknownCode) as caught:
+                compute_dates(TABLE, 0, ["A", text, "B"])
+            self.assertEqual((caught.exception.text, caught.exception.position), (text, 2))
+
+    def test_there_is_no_default_code_or_period(self):
+        with self.assertRaisesRegex(ValueError, "at least one"):
+            compute_dates(TABLE, 0, [])
+        with self.assertRaisesRegex(ValueError, "review_days of code 'BLANK'"):
+            compute_dates(TABLE, 0, ["A", "BLANK"])
+
+
+class LoadTable(unittest.TestCase):
+    def test_a_spreadsheets_file_is_read(self):
+        table = table_of('\ufeffcode,note,declassify_days,review_days\r\n§1,"a, b",9,3\r\n\r\n')
+        self.assertEqual(compute_dates(table, 0, ["§1"]), ((3, "§1"), (9, "§1")))
+
+    def test_a_repeated_code_is_refused(self):
+        with self.assertRaisesRegex(ValueError, "'A' twice"):
+            table_of(HEADER + "A,1,2\nA,3,4\n")
+
+    def test_a_missing_column_is_refused(self):
+        with self.assertRaisesRegex(ValueError, "no column declassify_days"):
+            table_of("code,review_days\n")
+        with self.assertRaisesRegex(ValueError, "no column code"):
+            table_of("")
+
+
+unittest.main()
