@@ -1,0 +1,23 @@
+// Dates are whole day numbers, counted from 1970-01-01. Only this module knows the calendar.
+import time
+
+pub type Day = time.DayNumber
+
+const last_day = 2_932_896  // 9999-12-31
+
+// A number of days that can be added to any Day without overflow.
+pub type Period = Int where 0 <= it <= Int.max_value() - last_day
+
+// Reads a date that's written as YYYY-MM-DD.
+pub fn parse(text: Str) -> Day? { (try time.Date.parse(text)).day_number() }
+
+// Takes any Int, since a wrong date that has to be reported may be outside the calendar.
+pub fn format(day: Int) -> Text {
+  if Day.of(day) is some(known) { time.Date.from_day_number(known).text() } else { "day {day}" }
+}
+
+expect parse("1970-01-02") == 1 and parse("9999-12-31") == last_day
+expect parse("2023-02-29") is none and parse("2027") is none and parse("") is none
+expect format(-1) == "1969-12-31" and format(last_day + 1) == "day 2932897"
+
+test "a day that's printed reads back the same" (day: Day) { expect parse(format(day)) == day }
