@@ -1,0 +1,25 @@
+// These call the real Python module, in its sandbox.
+import ./rules { Deadline }
+
+fn open() -> Calculator { Calculator.open(grants.readable("testdata/exemptions")) }
+
+test "each date comes back with the code that produced it" {
+  expect open().dates(1000, ["HIGH", "LOW"]) == :ok(Dates {
+    review: Deadline { day: 1010, code: "LOW" },
+    declassification: Deadline { day: 1200, code: "HIGH" },
+  })
+}
+
+test "the module rejects an unknown code by itself" {
+  expect open().dates(0, ["LOW", "NEW"])
+    == :failed(glue.LibraryError { message: "UnknownCode: unknown code 'NEW' at position 2" })
+}
+
+test "a day that doesn't fit in an Int fails that call, and names its code" {
+  expect open().dates(0, ["HUGE"]) is :failed(error)
+    and error.message == "OverflowError: code 'HUGE' gives day 99999999999999999999"
+}
+
+test "a folder with no table can't be opened" {
+  expect Calculator.open(grants.readable("empty")) fails glue.LibraryError { .. }
+}
