@@ -1,0 +1,125 @@
+// Asks the Python module about each file, and decides whether its dates may go on the schedule.
+import ./calculator { Calculator }
+import ./days { Day }
+import ./exemptions { Exemption, Exemptions, UnknownCode }
+import ./export { Entry }
+import ./rules { Breach, Dates }
+
+pub data File { entry: Entry, outcome: Outcome }
+
+pub type Outcome = scheduled(Dates) | in_breach(Finding) | rejected(List<Rejection>)
+
+// Dates that break the rules, with the limits that they were held to.
+pub data Finding {
+  dates: Dates,
+  origin: Day,
+  ceiling: Int,
+  ceiling_code: Text,
+  breaches: List<Breach>,
+}
+
+// A reason that a file has no dates at all.
+pub type Rejection =
+  | no_id
+  | repeated_id
+  | bad_origin
+  | no_codes
+  | unknown_code(UnknownCode)
+  | module_failed(Text)
+
+// This ends the run, since a module that's stuck would hold up every later file as well.
+pub data Unanswered { line: Int }
+
+// The office's rules in full, for claims.
+spec fn obeys_rules(entry: Entry, dates: Dates, exemptions: Exemptions) -> Bool {
+  origin = days.parse(entry.origin) else return false
+  origin <= dates.review.day <= dates.declassification.day
+    and entry.codes.size > 0
+    and every code in entry.codes {
+      exemptions.by_code.get(code) is some(exemption)
+        and (dates.declassification.day <= origin + exemption.ceiling_days
+          or is_outranked(exemption, entry.codes, exemptions))
+    }
+}
+
+spec fn is_outranked(exemption: Exemption, codes: [Text], exemptions: Exemptions) -> Bool {
+  any code in codes {
+    exemptions.by_code.get(code) is some(other) and other.rank > exemption.rank
+  }
+}
+
+pub fn assess_all(entries: [Entry], exemptions: Exemptions, calculator: Calculator) -> List<File> {
+  // No row of the export is lost.
+  claim if succeeds {
+    result.size == entries.size and every at, file in result { file.entry == entries[at] }
+  }
+
+  // Whatever the module answers, only dates that obey the rules are scheduled.
+  claim if succeeds {
+    every file in result {
+      if file.outcome is :scheduled(dates) { obeys_rules(file.entry, dates, exemptions) }
+    }
+  }
+
+  var rows_by_id = Map<Text, Int>()
+  for entry in entries { rows_by_id.increment(entry.id) }
+
+  var files = List<File>()
+  for entry in entries {
+    // Neither of two rows for one file is trusted, since one might release what the other covers.
+    is_repeated = rows_by_id.get(entry.id) != 1
+    files.push(File { entry, outcome: assess(entry, is_repeated, exemptions, calculator) })
+  }
+
+  files
+}
+
+fn assess(
+  entry: Entry,
+  is_repeated: Bool,
+  exemptions: Exemptions,
+  calculator: Calculator,
+) -> Outcome {
+  claim if succeeds and result is :scheduled(dates) { obeys_rules(entry, dates, exemptions) }
+
+  // Dates that obey the rules are never called a breach.
+  claim if succeeds and result is :in_breach(finding) {
+    not obeys_rules(entry, finding.dates, exemptions)
+  }
+
+  // An unknown code always rejects its file, with the code's text and position.
+  claim every at, code in entry.codes {
+    if not exemptions.by_code.has(code) {
+      succeeds
+        and result is :rejected(given)
+        and given.has(:unknown_code(UnknownCode { text: code, position: at + 1 }))
+    }
+  }
+
+  reasons = rejections(entry, is_repeated, exemptions)
+  if not reasons.is_empty() { return :rejected(reasons) }
+
+  origin = days.parse(entry.origin) else panic("a bad origin was rejected")
+  strictest = exemptions.most_restrictive(entry.codes) else panic("bad codes were rejected")
+  match calculator.dates(origin, entry.codes) {
+    :ok(dates) => judge(dates, origin, strictest)
+    :failed(error) => :rejected([:module_failed(error.message)])
+    :timed_out | :canceled | :malformed => fail Unanswered { line: entry.line }
+  }
+}
+
+fn rejections(entry: Entry, is_repeated: Bool, exemptions: Exemptions) -> List<Rejection> {
+  var reasons = List<Rejection>()
+  if entry.id.is_empty() { reasons.push(:no_id) } else if is_repeated { reasons.push(:repeated_id) }
+  if days.parse(entry.origin) is none { reasons.push(:bad_origin) }
+  if entry.codes.is_empty() { reasons.push(:no_codes) }
+  for unknown in exemptions.unknown_codes(entry.codes) { reasons.push(:unknown_code(unknown)) }
+  reasons
+}
+
+fn judge(dates: Dates, origin: Day, strictest: Exemption) -> Outcome {
+  ceiling = origin + strictest.ceiling_days
+  breaches = rules.breaches(dates, origin, ceiling)
+  if breaches.is_empty() { return :scheduled(dates) }
+  :in_breach(Finding { dates, origin, ceiling, ceiling_code: strictest.code, breaches })
+}
