@@ -1,0 +1,46 @@
+// Picks out what's due in a window of days.
+import ./days { Day }
+import ./rules { Event }
+import ./schedule { File }
+
+// Both ends are included.
+pub data Window { first: Day, last: Day }
+
+// `file` is a position in the list of files.
+pub data Due { file: Size, event: Event, day: Int, code: Text }
+
+// Returns the scheduled reviews and declassifications in the window, by day. Those on the same day
+// keep the order of the export.
+pub fn within(window: Window, files: [File]) -> List<Due> {
+  // Every scheduled date in the window is listed.
+  claim every at, file in files {
+    every event: Event {
+      if file.outcome is :scheduled(dates) and window.first <= dates.of(event).day <= window.last {
+        result.has(Due { file: at, event, day: dates.of(event).day, code: dates.of(event).code })
+      }
+    }
+  }
+
+  // Nothing else is, so a file that breaks a rule or was rejected is never due.
+  claim every due in result {
+    window.first <= due.day <= window.last
+      and due.file < files.size
+      and files[due.file].outcome is :scheduled(dates)
+      and dates.of(due.event).day == due.day
+      and dates.of(due.event).code == due.code
+  }
+
+  var listed = List<Due>()
+  for at, file in files {
+    :scheduled(dates) = file.outcome else continue
+    for event in Event.all {
+      deadline = dates.of(event)
+      if window.first <= deadline.day <= window.last {
+        listed.push(Due { file: at, event, day: deadline.day, code: deadline.code })
+      }
+    }
+  }
+
+  listed.sort_by(due => due.day)
+  listed
+}
