@@ -26,18 +26,22 @@ class UnknownCode(ValueError):
 
 def load_table(folder):
     """Reads the exemption table in `folder`, and returns its rows by code."""
-    table = {}
     with open(os.path.join(folder, TABLE_FILE), encoding="utf-8-sig", newline="") as file:
-        rows = csv.DictReader(file)
-        for column in ("code", "review_days", "declassify_days"):
-            if column not in (rows.fieldnames or []):
-                raise ValueError(f"{TABLE_FILE} has no column {column}")
+        # A spreadsheet saves a blank row as a line of commas.
+        rows = [cells for cells in csv.reader(file) if any(cells)]
 
-        for row in rows:
-            code = row["code"]
-            if code in table:
-                raise ValueError(f"{TABLE_FILE} lists code {code!r} twice")
-            table[code] = row
+    columns = rows[0] if rows else []
+    for column in ("code", "review_days", "declassify_days"):
+        if column not in columns:
+            raise ValueError(f"{TABLE_FILE} has no column {column}")
+
+    table = {}
+    for cells in rows[1:]:
+        row = dict(zip(columns, cells, strict=True))
+        code = row["code"]
+        if code in table:
+            raise ValueError(f"{TABLE_FILE} lists code {code!r} twice")
+        table[code] = row
 
     return table
 
@@ -68,5 +72,5 @@ def _period(row, column):
     # A period is parsed when it's used, so that one bad cell only holds up that code's files.
     try:
         return int(row[column])
-    except (TypeError, ValueError):
+    except ValueError:
         raise ValueError(f"{column} of code {row['code']!r} isn't a whole number") from None

@@ -6,7 +6,7 @@ pub type Day = time.DayNumber
 const last_day = 2_932_896  // 9999-12-31
 
 // A number of days that can be added to any Day without overflow.
-pub type Period = Int where 0 <= it <= Int.max_value() - last_day
+pub type Period = Int where 0 <= it <= Int.max_value() - last_day, "can't be negative or overflow"
 
 // Reads a date that's written as YYYY-MM-DD.
 pub fn parse(text: Str) -> Day? { (try time.Date.parse(text)).day_number() }

@@ -18,6 +18,7 @@ pub fn parse(text: Str) -> List<Entry> {
   }
 
   while rows.next() {
+    if rows.row.all(cell => cell.is_empty()) { continue }  // A spreadsheet's blank row.
     row = rows.decode<Row>()
     entries.push(Entry {
       line: rows.line,

@@ -21,3 +21,7 @@ test "an export needs its columns even if it has no rows" {
 test "codes that are split by a comma aren't dropped" {
   expect parse("file,origin,codes\nF-1,2001-02-03,A,B\n") fails csv.ParseError { line: 2, .. }
 }
+
+test "a row is skipped only if every cell is empty" {
+  expect parse("file,origin,codes,title\n,,,\n,,,Cables\n").map(entry => entry.line) == [3]
+}

@@ -54,6 +54,9 @@ class LoadTable(unittest.TestCase):
         table = table_of('\ufeffcode,note,declassify_days,review_days\r\n§1,"a, b",9,3\r\n\r\n')
         self.assertEqual(compute_dates(table, 0, ["§1"]), ((3, "§1"), (9, "§1")))
 
+    def test_blank_rows_are_skipped(self):
+        self.assertEqual(list(table_of("\n" + HEADER + ",,\nA,1,2\n,,\n")), ["A"])
+
     def test_a_repeated_code_is_refused(self):
         with self.assertRaisesRegex(ValueError, "'A' twice"):
             table_of(HEADER + "A,1,2\nA,3,4\n")
