@@ -1,5 +1,6 @@
 // These run the real main and the real Python module. Main reads a simulated disk and Python reads
 // testdata/, so both are given the same table.
+import time
 import server/scenarios { CommandResult, run_command, write_file }
 
 const table_bytes: [u8] = embed "../testdata/exemptions/codes.csv"
@@ -128,5 +129,101 @@ test "a window that ends before it begins is refused" with scenarios {
   with_export("", () => {
     outcome = run_command("{inputs} --from 2000-01-02 --to 2000-01-01")
     expect outcome.exit_code == 2 and outcome.stderr.contains("--from is after --to")
+  })
+}
+
+// ## A model of the whole command
+
+// These are rows of testdata/exemptions/codes.csv, apart from `unlisted`.
+table Code | text: Str | rank: Int | review: Int | declassify: Int | ceiling: Int {
+  low      | "LOW"     | 1         | 10          | 100             | 100
+  high     | "HIGH"    | 3         | 20          | 200             | 300
+  tight    | "TIGHT"   | 3         | 20          | 150             | 150
+  long     | "LONG"    | 2         | 30          | 400             | 500
+  late     | "LATE"    | 1         | 90          | 80              | 100
+  back     | "BACK"    | 1         | -1          | 50              | 100
+  unlisted | "NEW"     | 0         | 0           | 0               | 0
+}
+
+// Days from 1999-12-01, so that periods cross a new year and a leap day.
+type Offset = Int where 0 <= it <= 400
+
+data Sample { origin: Offset, first_code: Code, more_codes: [Code?; 2] }
+
+fn Sample.codes(self) -> List<Code> { [@first_code] + @more_codes.filter_map(code => code) }
+
+fn date_at(offset: Int) -> time.Date {
+  time.Date.of(1999, 12, 1)?.plus_days(offset) else panic("it's within a few years")
+}
+
+// The first of `codes` whose value is the least.
+fn least(codes: [Code], value: fn(Code) -> Int) -> Code {
+  codes.first_where(code => codes.all(other => value(code) <= value(other))) else panic("no codes")
+}
+
+// Returns the rows of the report's three tables, with one space between cells.
+fn model_rows(samples: [Sample], first: Int, last: Int) -> List<Text> {
+  var listed = List<Text>(), broken = List<Text>(), rejected = List<Text>()
+  for at, sample in samples {
+    codes = sample.codes()
+    file = "F{at.zero_pad(4)}"
+    for index, code in codes {
+      if code is :unlisted {
+        rejected.push("{at + 2} {file} unknown code \"NEW\" at position {index + 1}")
+      }
+    }
+
+    if codes.has(:unlisted) { continue }
+
+    soonest = least(codes, code => code.review)
+    longest = least(codes, code => -code.declassify)
+    top = least(codes, code => code.ceiling - 1000 * code.rank)
+    (origin, ceiling) = (date_at(sample.origin), date_at(sample.origin + top.ceiling))
+    review = date_at(sample.origin + soonest.review)
+    release = date_at(sample.origin + longest.declassify)
+
+    var faults = List<Text>()
+    events = [("review", review, soonest.text), ("declassification", release, longest.text)]
+    for (event, date, code) in events {
+      if date < origin {
+        faults.push("{code} {event} on {date} is before the origin, {origin}")
+      }
+
+      if date > ceiling {
+        faults.push("{code} {event} on {date} is past the ceiling of {top.text}, {ceiling}")
+      }
+    }
+
+    if review > release {
+      fault = "is after declassification under {longest.text}, {release}"
+      faults.push("{soonest.text} review on {review} {fault}")
+    }
+
+    for fault in faults { broken.push("{at + 2} {file} {fault}") }
+    for (event, date, code) in events {
+      if faults.is_empty() and date_at(first) <= date <= date_at(last) {
+        listed.push("{date} {event} {file} {code}")
+      }
+    }
+  }
+
+  listed.sorted_by(row => copy row.first_bytes(10)) + broken + rejected
+}
+
+test "the report matches a simple model" (samples: List<Sample>, first: Offset, length: Offset)
+    with scenarios {
+  var rows = ""
+  for at, sample in samples {
+    codes = sample.codes().map(code => code.text).join(";")
+    rows.add("F{at.zero_pad(4)},{date_at(sample.origin)},{codes}\n")
+  }
+
+  with_export(rows, () => {
+    outcome = run_command("{inputs} --from {date_at(first)} --to {date_at(first + length)}")
+
+    // Only a table's rows begin with a digit.
+    printed = outcome.stdout.lines().filter(line => line.get(0) is some('0'..='9'))
+    expect printed.map(line => line.words().list().join(" "))
+      == model_rows(samples, first, first + length)
   })
 }
