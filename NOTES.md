@@ -25,3 +25,18 @@ SPEC.md gives no formats and no formula, so these are guesses for the records of
    rule, with the code that produced the date.
 6. A leap year never shifts a result.
 7. The Python module can read no registry data but the exemption table's folder.
+
+## Other rules
+- A date may fall on the origin or on the ceiling, and a review on the day of declassification.
+- A file that breaks a rule or is rejected is never listed as due, even if one of its dates is fine.
+- Codes are matched exactly, including case. Spaces around the export's ids, origins and codes are
+  dropped. An empty code, as in `A;;B` or `A;`, is an unknown one. Positions count from 1.
+- A file is also rejected if it has no id, no codes or a bad origin, or if the module fails on it,
+  as when one of its codes has a period that isn't a whole number.
+- If an id is on several rows, all are rejected, since one might release what another covers.
+- If several codes give the same date, the report names the one that comes first on the file.
+- A negative review or declassification period is computed as written, and then checked.
+- There's no report if either CSV file is malformed or lacks a column, if the table repeats a code
+  or has a bad code, rank or ceiling, or if the module takes over 30 seconds on one file.
+- Rows whose cells are all empty are skipped.
+- A date outside the years 0000 to 9999 is printed as `day N`, where day 0 is 1970-01-01.
