@@ -61,4 +61,5 @@ Whatever Python answers, given the export and the table as they were read:
 doesn't, the run stops with exit code 101 and no report.
 
 **Only tested:** that Python computes the right dates, reading the CSV files and calendar dates,
-rejecting a file for other reasons, and ordering and printing the three lists.
+rejecting a file for other reasons, that a sound file isn't rejected, and ordering and printing the
+three lists.

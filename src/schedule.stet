@@ -48,6 +48,15 @@ spec fn is_outranked(exemption: Exemption, codes: [Text], exemptions: Exemptions
   }
 }
 
+spec fn rejects_unknown_codes(entry: Entry, outcome: Outcome, exemptions: Exemptions) -> Bool {
+  every at, code in entry.codes {
+    if not exemptions.by_code.has(code) {
+      outcome is :rejected(reasons)
+        and reasons.has(:unknown_code(UnknownCode { text: code, position: at + 1 }))
+    }
+  }
+}
+
 pub fn assess_all(entries: [Entry], exemptions: Exemptions, calculator: Calculator) -> List<File> {
   // No row of the export is lost.
   claim if succeeds {
@@ -59,6 +68,20 @@ pub fn assess_all(entries: [Entry], exemptions: Exemptions, calculator: Calculat
     every file in result {
       if file.outcome is :scheduled(dates) { obeys_rules(file.entry, dates, exemptions) }
     }
+  }
+
+  // Dates that obey the rules are never called a breach.
+  claim if succeeds {
+    every file in result {
+      if file.outcome is :in_breach(finding) {
+        not obeys_rules(file.entry, finding.dates, exemptions)
+      }
+    }
+  }
+
+  // An unknown code always rejects its file, with the code's text and position.
+  claim if succeeds {
+    every file in result { rejects_unknown_codes(file.entry, file.outcome, exemptions) }
   }
 
   var rows_by_id = Map<Text, Int>()
@@ -80,21 +103,7 @@ fn assess(
   exemptions: Exemptions,
   calculator: Calculator,
 ) -> Outcome {
-  claim if succeeds and result is :scheduled(dates) { obeys_rules(entry, dates, exemptions) }
-
-  // Dates that obey the rules are never called a breach.
-  claim if succeeds and result is :in_breach(finding) {
-    not obeys_rules(entry, finding.dates, exemptions)
-  }
-
-  // An unknown code always rejects its file, with the code's text and position.
-  claim every at, code in entry.codes {
-    if not exemptions.by_code.has(code) {
-      succeeds
-        and result is :rejected(given)
-        and given.has(:unknown_code(UnknownCode { text: code, position: at + 1 }))
-    }
-  }
+  claim if succeeds { rejects_unknown_codes(entry, result, exemptions) }
 
   reasons = rejections(entry, is_repeated, exemptions)
   if not reasons.is_empty() { return :rejected(reasons) }
