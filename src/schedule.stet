@@ -1,5 +1,5 @@
 // Asks the Python module about each file, and decides whether its dates may go on the schedule.
-import ./calculator { Calculator }
+import ./calculator { Calculator, Calculators }
 import ./days { Day }
 import ./exemptions { Exemption, Exemptions, UnknownCode }
 import ./export { Entry }
@@ -57,6 +57,48 @@ spec fn rejects_unknown_codes(entry: Entry, outcome: Outcome, exemptions: Exempt
   }
 }
 
+spec fn is_on_several_rows(id: Str, entries: [Entry]) -> Bool {
+  entries.count(entry => entry.id == id) > 1
+}
+
+// Whether there's nothing wrong with the row.
+spec fn is_sound(entry: Entry, is_repeated: Bool, exemptions: Exemptions) -> Bool {
+  entry.id != ""
+    and not is_repeated
+    and days.parse(entry.origin) is not none
+    and entry.codes.size > 0
+    and every code in entry.codes { exemptions.by_code.has(code) }
+}
+
+// Whether the reasons are all that's wrong with the row, and nothing else.
+spec fn are_faults_of(
+  entry: Entry,
+  reasons: [Rejection],
+  is_repeated: Bool,
+  exemptions: Exemptions,
+) -> Bool {
+  every reason: Rejection {
+    reasons.has(reason) == match reason {
+      :no_id => entry.id == ""
+      :repeated_id => entry.id != "" and is_repeated
+      :bad_origin => days.parse(entry.origin) is none
+      :no_codes => entry.codes.size == 0
+      :unknown_code(code) =>
+        entry.codes.get(code.position - 1) == code.text and not exemptions.by_code.has(code.text)
+      :module_failed(_) => false
+    }
+  }
+}
+
+// Whether the outcome has the module's answer, unchanged.
+spec fn passes_on(outcome: Outcome, answer: Calculators.dates) -> Bool {
+  match outcome {
+    :scheduled(dates) => answer == :ok(dates)
+    :in_breach(finding) => answer == :ok(finding.dates)
+    :rejected(reasons) => answer is :failed(error) and reasons == [:module_failed(error.message)]
+  }
+}
+
 pub fn assess_all(entries: [Entry], exemptions: Exemptions, calculator: Calculator) -> List<File> {
   // No row of the export is lost.
   claim if succeeds {
@@ -84,13 +126,48 @@ pub fn assess_all(entries: [Entry], exemptions: Exemptions, calculator: Calculat
     every file in result { rejects_unknown_codes(file.entry, file.outcome, exemptions) }
   }
 
+  // A row with something wrong is rejected for each of its faults, and for no other reason.
+  claim if succeeds {
+    every file in result {
+      is_repeated = is_on_several_rows(file.entry.id, entries)
+      if not is_sound(file.entry, is_repeated, exemptions) {
+        file.outcome is :rejected(reasons)
+          and are_faults_of(file.entry, reasons, is_repeated, exemptions)
+      }
+    }
+  }
+
+  // Any other row gets the dates that the module gave for its origin and codes. It's only rejected
+  // if the module failed on them, and then with the module's message.
+  claim if succeeds {
+    every file in result {
+      if is_sound(file.entry, is_on_several_rows(file.entry.id, entries), exemptions) {
+        any Calculators.dates(_, origin, codes) returned answer {
+          origin == days.parse(file.entry.origin)
+            and codes == file.entry.codes
+            and passes_on(file.outcome, answer)
+        }
+      }
+    }
+  }
+
+  // The run is only given up if the module gives no answer.
+  claim fails == (Calculators.dates returned :timed_out | :canceled | :malformed)
+
   var rows_by_id = Map<Text, Int>()
-  for entry in entries { rows_by_id.increment(entry.id) }
+  for at, entry in entries {
+    invariant every id: Text {
+      (rows_by_id.get(id) else 0) == entries[..at].count(row => row.id == id)
+    }
+
+    rows_by_id.increment(entry.id)
+  }
 
   var files = List<File>()
   for entry in entries {
     // Neither of two rows for one file is trusted, since one might release what the other covers.
     is_repeated = rows_by_id.get(entry.id) != 1
+    prove is_repeated == is_on_several_rows(entry.id, entries)
     files.push(File { entry, outcome: assess(entry, is_repeated, exemptions, calculator) })
   }
 
@@ -104,6 +181,15 @@ fn assess(
   calculator: Calculator,
 ) -> Outcome {
   claim if succeeds { rejects_unknown_codes(entry, result, exemptions) }
+  claim if succeeds and not is_sound(entry, is_repeated, exemptions) {
+    result is :rejected(reasons) and are_faults_of(entry, reasons, is_repeated, exemptions)
+  }
+
+  claim if succeeds and is_sound(entry, is_repeated, exemptions) {
+    any Calculators.dates(_, origin, codes) returned answer {
+      origin == days.parse(entry.origin) and codes == entry.codes and passes_on(result, answer)
+    }
+  }
 
   reasons = rejections(entry, is_repeated, exemptions)
   if not reasons.is_empty() { return :rejected(reasons) }
@@ -118,6 +204,9 @@ fn assess(
 }
 
 fn rejections(entry: Entry, is_repeated: Bool, exemptions: Exemptions) -> List<Rejection> {
+  claim result.is_empty() == is_sound(entry, is_repeated, exemptions)
+  claim are_faults_of(entry, result, is_repeated, exemptions)
+
   var reasons = List<Rejection>()
   if entry.id.is_empty() { reasons.push(:no_id) } else if is_repeated { reasons.push(:repeated_id) }
   if days.parse(entry.origin) is none { reasons.push(:bad_origin) }
