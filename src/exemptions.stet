@@ -19,6 +19,7 @@ pub data Exemption {
 Exemption is csv.Csv
 
 pub type Exemptions { pub readonly by_code: Map<Text, Exemption> }
+  claim every code, exemption in @by_code { exemption.code == code }
 
 pub data RepeatedCode { code: Text }
 

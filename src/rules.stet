@@ -29,6 +29,8 @@ pub fn breaches(dates: Dates, origin: Int, ceiling: Int) -> List<Breach> {
   claim result.has(:review_after_declassification)
     == (dates.review.day > dates.declassification.day)
 
+  claim every breach: Breach { result.count_of(breach) <= 1 }
+
   var found = List<Breach>()
   for event in Event.all {
     day = dates.of(event).day

@@ -99,6 +99,36 @@ spec fn passes_on(outcome: Outcome, answer: Calculators.dates) -> Bool {
   }
 }
 
+// Whether the finding's origin is the file's, and its ceiling is that of the file's most
+// restrictive code, which it names.
+spec fn has_own_limits(entry: Entry, finding: Finding, exemptions: Exemptions) -> Bool {
+  named = exemptions.by_code.get(finding.ceiling_code) else return false
+  finding.origin == days.parse(entry.origin)
+    and finding.ceiling == finding.origin + named.ceiling_days
+    and entry.codes.has(finding.ceiling_code)
+    and every code in entry.codes {
+      exemptions.by_code.get(code) is some(other)
+        and other.rank <= named.rank
+        and (other.rank < named.rank or named.ceiling_days <= other.ceiling_days)
+    }
+}
+
+// Whether the finding lists each rule that its dates break, once, and no other.
+spec fn lists_broken_rules(finding: Finding) -> Bool {
+  (review, release) = (finding.dates.review.day, finding.dates.declassification.day)
+  every breach: Breach {
+    is_broken = match breach {
+      :before_origin(:review) => review < finding.origin
+      :before_origin(:declassification) => release < finding.origin
+      :past_ceiling(:review) => review > finding.ceiling
+      :past_ceiling(:declassification) => release > finding.ceiling
+      :review_after_declassification => review > release
+    }
+
+    finding.breaches.count_of(breach) == if is_broken { 1 } else { 0 }
+  }
+}
+
 pub fn assess_all(entries: [Entry], exemptions: Exemptions, calculator: Calculator) -> List<File> {
   // No row of the export is lost.
   claim if succeeds {
@@ -117,6 +147,15 @@ pub fn assess_all(entries: [Entry], exemptions: Exemptions, calculator: Calculat
     every file in result {
       if file.outcome is :in_breach(finding) {
         not obeys_rules(file.entry, finding.dates, exemptions)
+      }
+    }
+  }
+
+  // A finding has the file's own origin and ceiling, and exactly the rules that were broken.
+  claim if succeeds {
+    every file in result {
+      if file.outcome is :in_breach(finding) {
+        has_own_limits(file.entry, finding, exemptions) and lists_broken_rules(finding)
       }
     }
   }
@@ -181,6 +220,10 @@ fn assess(
   calculator: Calculator,
 ) -> Outcome {
   claim if succeeds { rejects_unknown_codes(entry, result, exemptions) }
+  claim if succeeds and result is :in_breach(finding) {
+    has_own_limits(entry, finding, exemptions) and lists_broken_rules(finding)
+  }
+
   claim if succeeds and not is_sound(entry, is_repeated, exemptions) {
     result is :rejected(reasons) and are_faults_of(entry, reasons, is_repeated, exemptions)
   }
