@@ -9,6 +9,11 @@ pub data Window { first: Day, last: Day }
 // `file` is a position in the list of files.
 pub data Due { file: Size, event: Event, day: Int, code: Text }
 
+// The export's order, with a file's review before its declassification.
+spec fn place(due: Due) -> Int {
+  2 * due.file + if due.event is :review { 0 } else { 1 }
+}
+
 // Returns the scheduled reviews and declassifications in the window, by day. Those on the same day
 // keep the order of the export.
 pub fn within(window: Window, files: [File]) -> List<Due> {
@@ -30,8 +35,26 @@ pub fn within(window: Window, files: [File]) -> List<Due> {
       and dates.of(due.event).code == due.code
   }
 
+  // No file is listed twice for the same event.
+  claim every later in 0..result.size {
+    every earlier in 0..later {
+      result[earlier].file != result[later].file or result[earlier].event != result[later].event
+    }
+  }
+
+  // The list is by day, and then in the export's order.
+  claim every at in 1..result.size {
+    (previous, next) = (result[at - 1], result[at])
+    previous.day < next.day or (previous.day == next.day and place(previous) < place(next))
+  }
+
   var listed = List<Due>()
   for at, file in files {
+    invariant every due in listed { due.file < at }
+    invariant every later in 0..listed.size {
+      every earlier in 0..later { place(listed[earlier]) < place(listed[later]) }
+    }
+
     :scheduled(dates) = file.outcome else continue
     for event in Event.all {
       deadline = dates.of(event)
