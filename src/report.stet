@@ -6,55 +6,117 @@ import ./export { Entry }
 import ./rules { Breach }
 import ./schedule { File, Finding, Rejection }
 
+// One of the report's three lists. A file may have several rows, but is counted once.
+data Section { file_count: Int = 0, rows: List<List<Text>> = [] }
+
 pub fn render(window: Window, files: [File]) -> Text {
-  [due_section(window, files), breach_section(files), rejection_section(files)].join("\n")
-}
-
-fn due_section(window: Window, files: [File]) -> Text {
-  var rows: List<List<Text>> = [["Date", "For", "File", "Code"]], listed_files = Set<Int>()
-  for item in due.within(window, files) {
-    rows.push([days.format(item.day), item.event.name, files[item.file].entry.id, item.code])
-    listed_files.add(item.file)
-  }
-
-  section(
-    "Due from {days.format(window.first)} to {days.format(window.last)}",
-    listed_files.size,
-    rows,
-  )
-}
-
-fn breach_section(files: [File]) -> Text {
-  var rows: List<List<Text>> = [["Line", "File", "Code", "Problem"]], file_count = 0
-  for file in files {
-    :in_breach(finding) = file.outcome else continue
-    file_count += 1
-    for breach in finding.breaches {
-      (code, problem) = describe_breach(breach, finding)
-      rows.push(["{file.entry.line}", file.entry.id, code, problem])
-    }
-  }
-
-  section("Breaking the rules", file_count, rows)
-}
-
-fn rejection_section(files: [File]) -> Text {
-  var rows: List<List<Text>> = [["Line", "File", "Problem"]], file_count = 0
-  for file in files {
-    :rejected(reasons) = file.outcome else continue
-    file_count += 1
-    for reason in reasons {
-      rows.push(["{file.entry.line}", file.entry.id, describe_rejection(reason, file.entry)])
-    }
-  }
-
-  section("Rejected", file_count, rows)
+  due_title = "Due from {days.format(window.first)} to {days.format(window.last)}"
+  [
+    lay_out(due_title, ["Date", "For", "File", "Code"], due_section(window, files)),
+    lay_out("Breaking the rules", ["Line", "File", "Code", "Problem"], breach_section(files)),
+    lay_out("Rejected", ["Line", "File", "Problem"], rejection_section(files)),
+  ].join("\n")
 }
 
 // The table replaces control characters, so text from the export can't forge a line of the report.
-fn section(title: Str, file_count: Int, rows: [List<Text>]) -> Text {
-  heading = "{title}: {file_count.with_noun("file", "files")}\n"
-  if file_count == 0 { heading } else { heading + unicode.format_table(rows, []) }
+fn lay_out(title: Str, take columns: List<Text>, take section: Section) -> Text {
+  heading = "{title}: {section.file_count.with_noun("file", "files")}\n"
+  if section.rows.is_empty() { return heading }
+  section.rows.insert(0, columns)
+  heading + unicode.format_table(section.rows, [])
+}
+
+spec fn is_due(file: File, window: Window) -> Bool {
+  :scheduled(dates) = file.outcome else return false
+  window.first <= dates.review.day <= window.last
+    or window.first <= dates.declassification.day <= window.last
+}
+
+fn due_section(window: Window, files: [File]) -> Section {
+  claim result.file_count == files.count(file => is_due(file, window))
+
+  // Each item on the due list has a row, with its own file's id.
+  claim result.rows == due.within(window, files).map(item => {
+    [days.format(item.day), item.event.name, files[item.file].entry.id, item.code]
+  })
+
+  var rows = List<List<Text>>(), listed_files = Set<Int>()
+  spec positions = range_list(0, files.size)
+  for item in due.within(window, files) {
+    invariant listed_files.size == positions.count(at => listed_files.has(at))
+
+    rows.push([days.format(item.day), item.event.name, files[item.file].entry.id, item.code])
+    spec before = listed_files
+    listed_files.add(item.file)
+    proof count_differs_at(positions, item.file, at => before.has(at), at => listed_files.has(at))
+  }
+
+  prove every at, file in files { listed_files.has(at) == is_due(file, window) }
+
+  Section { file_count: listed_files.size, rows }
+}
+
+spec fn breach_rows(file: File) -> [List<Text>] {
+  :in_breach(finding) = file.outcome else return []
+  finding.breaches.map(breach => {
+    code = match breach {
+      :before_origin(:declassification) | :past_ceiling(:declassification) =>
+        finding.dates.declassification.code
+      else => finding.dates.review.code
+    }
+
+    ["{file.entry.line}", file.entry.id, code, describe_breach(breach, finding).1]
+  })
+}
+
+fn breach_section(files: [File]) -> Section {
+  claim result.file_count == files.count(file => file.outcome is :in_breach(_))
+
+  // Each breach has one row, which names the code that produced the date at fault.
+  claim result.rows == files.flat_map(file => breach_rows(file))
+
+  var section = Section {}
+  for file in files {
+    :in_breach(finding) = file.outcome else continue
+    section.file_count += 1
+    for breach in finding.breaches {
+      (code, problem) = describe_breach(breach, finding)
+      section.rows.push(["{file.entry.line}", file.entry.id, code, problem])
+    }
+  }
+
+  section
+}
+
+spec fn rejection_rows(file: File) -> [List<Text>] {
+  :rejected(reasons) = file.outcome else return []
+  reasons.map(reason => [
+    "{file.entry.line}",
+    file.entry.id,
+    describe_rejection(reason, file.entry),
+  ])
+}
+
+fn rejection_section(files: [File]) -> Section {
+  claim result.file_count == files.count(file => file.outcome is :rejected(_))
+
+  // Each reason for a rejection has one row.
+  claim result.rows == files.flat_map(file => rejection_rows(file))
+
+  var section = Section {}
+  for file in files {
+    :rejected(reasons) = file.outcome else continue
+    section.file_count += 1
+    for reason in reasons {
+      section.rows.push([
+        "{file.entry.line}",
+        file.entry.id,
+        describe_rejection(reason, file.entry),
+      ])
+    }
+  }
+
+  section
 }
 
 // Returns the code that produced the date at fault, and what's wrong with that date.
