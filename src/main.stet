@@ -47,6 +47,31 @@ fn assess_export(path: Path, folder: grants.Readable) -> List<File> {
 fn give_up(message: Str) -> u8 { io.report(2, "declass: {system.unquoted_line(message)}") }
 
 fn main() -> u8 {
+  // Unless it's answering a bad command line or --help, it exits with 2 or prints the whole report
+  // for the chosen window. It then exits with 1 if a file is in breach or rejected, and else
+  // with 0.
+  claim if cli.report never called and result != 2 {
+    last cli.read<Options> returned options
+      and last schedule.assess_all returned files
+      and io.printed() == report.render(
+        Window { first: options.from.day_number(), last: options.to.day_number() },
+        files,
+      )
+      and result
+        == if files.any(file => file.outcome is :in_breach(_) | :rejected(_)) { 1 } else { 0 }
+  }
+
+  // Once the files are assessed, only lost output makes it exit with 2.
+  claim if schedule.assess_all returned _ and io.write_stdout never failed { result != 2 }
+
+  // What's assessed is every row that was parsed, against the table that was parsed.
+  claim before schedule.assess_all(entries, known, _) {
+    last export.parse returned rows
+      and rows == entries
+      and last Exemptions.parse returned parsed
+      and identical(parsed, known)
+  }
+
   options = cli.read<Options>("declass") catch e { return cli.report(e) }
   if options.from > options.to {
     return cli.report(cli.invalid("declass", "--from is after --to"))
