@@ -134,7 +134,8 @@ test "a window that ends before it begins is refused" with scenarios {
 
 // ## A model of the whole command
 
-// These are rows of testdata/exemptions/codes.csv, apart from `unlisted`.
+// These are rows of testdata/exemptions/codes.csv, apart from `unlisted`. The review period of
+// `blank` is empty there.
 table Code | text: Str | rank: Int | review: Int | declassify: Int | ceiling: Int {
   low      | "LOW"     | 1         | 10          | 100             | 100
   high     | "HIGH"    | 3         | 20          | 200             | 300
@@ -142,15 +143,30 @@ table Code | text: Str | rank: Int | review: Int | declassify: Int | ceiling: In
   long     | "LONG"    | 2         | 30          | 400             | 500
   late     | "LATE"    | 1         | 90          | 80              | 100
   back     | "BACK"    | 1         | -1          | 50              | 100
+  blank    | "BLANK"   | 1         | 0           | 50              | 100
   unlisted | "NEW"     | 0         | 0           | 0               | 0
 }
 
 // Days from 1999-12-01, so that periods cross a new year and a leap day.
 type Offset = Int where 0 <= it <= 400
 
-data Sample { origin: Offset, first_code: Code, more_codes: [Code?; 2] }
+// A shared id is only a fault if several rows have it.
+type Flaw = shared_id | no_id | bad_origin | no_codes
 
-fn Sample.codes(self) -> List<Code> { [@first_code] + @more_codes.filter_map(code => code) }
+data Sample { origin: Offset, first_code: Code, more_codes: [Code?; 2], flaw: Flaw? }
+
+fn Sample.id(self, at: Int) -> Text {
+  if @flaw == :no_id { "" } else if @flaw == :shared_id { "SHARED" } else { "F{at.zero_pad(4)}" }
+}
+
+fn Sample.codes(self) -> List<Code> {
+  if @flaw == :no_codes { [] } else { [@first_code] + @more_codes.filter_map(code => code) }
+}
+
+// Leaves one space between the words of each line.
+fn squeeze(text: Str) -> Text {
+  text.split('\n').map(line => line.words().list().join(" ")).join("\n")
+}
 
 fn date_at(offset: Int) -> time.Date {
   time.Date.of(1999, 12, 1)?.plus_days(offset) else panic("it's within a few years")
@@ -161,19 +177,51 @@ fn least(codes: [Code], value: fn(Code) -> Int) -> Code {
   codes.first_where(code => codes.all(other => value(code) <= value(other))) else panic("no codes")
 }
 
-// Returns the rows of the report's three tables, with one space between cells.
-fn model_rows(samples: [Sample], first: Int, last: Int) -> List<Text> {
-  var listed = List<Text>(), broken = List<Text>(), rejected = List<Text>()
+// Returns why the file at `at` gets no dates, if it doesn't.
+fn model_reasons(samples: [Sample], at: Int) -> List<Text> {
+  sample = samples[at]
+  var reasons = List<Text>()
+  if sample.flaw == :no_id { reasons.push("no file id") }
+  if sample.flaw == :shared_id and samples.count(other => other.flaw == :shared_id) > 1 {
+    reasons.push("the file is in the export more than once")
+  }
+
+  if sample.flaw == :bad_origin {
+    reasons.push("origin \"1900-02-29\" isn't a date written as YYYY-MM-DD")
+  }
+
+  if sample.flaw == :no_codes { reasons.push("no exemption codes") }
+  for index, code in sample.codes() {
+    if code is :unlisted { reasons.push("unknown code \"NEW\" at position {index + 1}") }
+  }
+
+  if reasons.is_empty() and sample.codes().has(:blank) {
+    reasons.push("the module failed: ValueError: review_days of code 'BLANK' isn't a whole number")
+  }
+
+  reasons
+}
+
+// Each row comes with the position of its file.
+fn model_section(title: Str, columns: Str, rows: [(Int, Text)]) -> Text {
+  file_count = Set.of(rows.map(row => row.0)).size
+  heading = "{title}: {file_count} {if file_count == 1 { "file" } else { "files" }}\n"
+  if rows.is_empty() {
+    heading
+  } else {
+    "{heading}{columns}\n{rows.map(row => row.1).join("\n")}\n"
+  }
+}
+
+// Returns the whole result of the command, with one space between a table's cells.
+fn model_result(samples: [Sample], first: Int, last: Int) -> CommandResult {
+  var listed = List<(Int, Text)>(), broken = List<(Int, Text)>(), rejected = List<(Int, Text)>()
   for at, sample in samples {
     codes = sample.codes()
-    file = "F{at.zero_pad(4)}"
-    for index, code in codes {
-      if code is :unlisted {
-        rejected.push("{at + 2} {file} unknown code \"NEW\" at position {index + 1}")
-      }
-    }
-
-    if codes.has(:unlisted) { continue }
+    file = sample.id(at)
+    reasons = model_reasons(samples, at)
+    for reason in reasons { rejected.push((at, squeeze("{at + 2} {file} {reason}"))) }
+    if not reasons.is_empty() { continue }
 
     soonest = least(codes, code => code.review)
     longest = least(codes, code => -code.declassify)
@@ -199,31 +247,44 @@ fn model_rows(samples: [Sample], first: Int, last: Int) -> List<Text> {
       faults.push("{soonest.text} review on {review} {fault}")
     }
 
-    for fault in faults { broken.push("{at + 2} {file} {fault}") }
+    for fault in faults { broken.push((at, "{at + 2} {file} {fault}")) }
     for (event, date, code) in events {
       if faults.is_empty() and date_at(first) <= date <= date_at(last) {
-        listed.push("{date} {event} {file} {code}")
+        listed.push((at, "{date} {event} {file} {code}"))
       }
     }
   }
 
-  listed.sorted_by(row => copy row.first_bytes(10)) + broken + rejected
+  listed.sort_by(row => copy row.1.first_bytes(10))
+  stdout = [
+    model_section("Due from {date_at(first)} to {date_at(last)}", "Date For File Code", listed),
+    model_section("Breaking the rules", "Line File Code Problem", broken),
+    model_section("Rejected", "Line File Problem", rejected),
+  ].join("\n")
+  CommandResult { exit_code: if broken.is_empty() and rejected.is_empty() { 0 } else { 1 }, stdout }
 }
 
-test "the report matches a simple model" (samples: List<Sample>, first: Offset, length: Offset)
-    with scenarios {
+fn expect_model_result(samples: [Sample], first: Int, last: Int) {
   var rows = ""
   for at, sample in samples {
-    codes = sample.codes().map(code => code.text).join(";")
-    rows.add("F{at.zero_pad(4)},{date_at(sample.origin)},{codes}\n")
+    origin = if sample.flaw == :bad_origin { "1900-02-29" } else { date_at(sample.origin).text() }
+    rows.add("{sample.id(at)},{origin},{sample.codes().map(code => code.text).join(";")}\n")
   }
 
   with_export(rows, () => {
-    outcome = run_command("{inputs} --from {date_at(first)} --to {date_at(first + length)}")
-
-    // Only a table's rows begin with a digit.
-    printed = outcome.stdout.lines().filter(line => line.get(0) is some('0'..='9'))
-    expect printed.map(line => line.words().list().join(" "))
-      == model_rows(samples, first, first + length)
+    outcome = run_command("{inputs} --from {date_at(first)} --to {date_at(last)}")
+    expect CommandResult { ..outcome, stdout: squeeze(outcome.stdout) }
+      == model_result(samples, first, last)
   })
+}
+
+test "the report and the exit code match a simple model" (
+  samples: List<Sample>,
+  first: Offset,
+  length: Offset,
+) with scenarios {
+  expect_model_result(samples, first, first + length)
+
+  // Flaws would otherwise leave few files to be dated, and few runs that exit with 0.
+  expect_model_result(samples.map(sample => Sample { ..sample, flaw: none }), first, first + length)
 }
