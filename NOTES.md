@@ -33,6 +33,8 @@ SPEC.md gives no formats and no formula, so these are guesses for the records of
   dropped. An empty code, as in `A;;B` or `A;`, is an unknown one. Positions count from 1.
 - A file is also rejected if it has no id, no codes or a bad origin, or if the module fails on it,
   as when one of its codes has a period that isn't a whole number.
+- Every number in the table is written in the same way: ASCII digits, which may have a sign, a
+  fraction of zero as in `10.0`, and spaces around them. `1_0`, `1e1` and `1,000` aren't numbers.
 - If an id is on several rows, all are rejected, since one might release what another covers.
 - If several codes give the same date, the report names the one that comes first on the file.
 - A negative review or declassification period is computed as written, and then checked.

@@ -5,10 +5,16 @@ follow the exemption table as it's written. Whether they obey the office's rules
 to check.
 """
 import csv
+import functools
 import os
+import re
 from collections import namedtuple
 
 TABLE_FILE = "codes.csv"
+
+# A whole number, as the command reads one in the table's other columns: ASCII digits, which may
+# have a sign and a fraction of zero. int() alone would take "1_0" for 10, and refuse "10.0".
+WHOLE_NUMBER = re.compile(r"([+-]?)(?=[0-9.])([0-9]*)(?:\.0+)?")
 
 # A day number, and the exemption code that produced it.
 Deadline = namedtuple("Deadline", "day code")
@@ -70,7 +76,18 @@ def compute_dates(table, origin, codes):
 
 def _period(row, column):
     # A period is parsed when it's used, so that one bad cell only holds up that code's files.
-    try:
-        return int(row[column])
-    except ValueError:
-        raise ValueError(f"{column} of code {row['code']!r} isn't a whole number") from None
+    days = _whole_number(row[column])
+    if days is None:
+        raise ValueError(f"{column} of code {row['code']!r} isn't a whole number")
+    return days
+
+
+@functools.cache
+def _whole_number(cell):
+    match = WHOLE_NUMBER.fullmatch(cell.strip(" \t"))
+    if not match:
+        return None
+
+    # Leading zeros would count toward int()'s limit on digits.
+    sign, digits = match.groups()
+    return int(sign + (digits.lstrip("0") or "0"))

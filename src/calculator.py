@@ -1,7 +1,13 @@
 """Answers the port in calculator.stet by calling the module declass_dates."""
+import csv
+
 import declass_dates
 
 from stet import Dates, Deadline
+
+# The command accepts a cell of any length, so Python has to. The limit is the whole process's,
+# which is why it's lifted here and not in the module.
+csv.field_size_limit(2**31 - 1)
 
 
 def to_stet(deadline):

@@ -48,6 +48,16 @@ class ComputeDates(unittest.TestCase):
         with self.assertRaisesRegex(ValueError, "review_days of code 'BLANK'"):
             compute_dates(TABLE, 0, ["A", "BLANK"])
 
+    def test_a_period_is_read_as_a_whole_number(self):
+        for cell, days in (("10", 10), (" +010 ", 10), ("10.0", 10), ("-10.00", -10), ("0", 0)):
+            table = table_of(f"{HEADER}A,{cell},100\n")
+            self.assertEqual(compute_dates(table, 0, ["A"]).review.day, days)
+
+    def test_pythons_own_spellings_of_a_number_are_refused(self):
+        for cell in ("1_0", "١٠", "１０", "10\u00a0", "10.5", "1e1"):
+            with self.assertRaisesRegex(ValueError, "declassify_days of code 'A' isn't a whole"):
+                compute_dates(table_of(f"{HEADER}A,1,{cell}\n"), 0, ["A"])
+
 
 class LoadTable(unittest.TestCase):
     def test_a_spreadsheets_file_is_read(self):
