@@ -1,0 +1,92 @@
+#!/usr/bin/env python3
+"""Puts a prying module in a copy of the built program, and checks what the sandbox lets it do."""
+import os
+import shutil
+import subprocess
+import unittest
+from pathlib import Path
+
+HERE = Path.cwd()
+EXPORT = HERE / "export.csv"
+
+# This goes after the real module. It fails on the export's file, to get its findings in the report.
+SPY = """
+import socket
+
+def _attempt(action):
+    try:
+        return "got " + repr(action())
+    except OSError as error:
+        return type(error).__name__
+
+def compute_dates(table, origin, codes):
+    raise ValueError(_attempt(lambda: {action}))
+"""
+
+
+def setUpModule():
+    program = Path(os.environ["PROGRAM"])
+    Path("copy").mkdir()
+    shutil.copy(program, "copy")
+    shutil.copytree(f"{program}.foreign", f"copy/{program.name}.foreign", symlinks=True)
+
+    Path("exemptions").mkdir()
+    Path("exemptions/codes.csv").write_text(
+        "code,rank,review_days,declassify_days,ceiling_days\nA,1,1,2,3\n"
+    )
+    Path("exemptions/open.txt").write_text("open")
+    Path("exemptions/link.csv").symlink_to(EXPORT)
+    Path("other.csv").write_text("secret")
+    EXPORT.write_text("file,origin,codes\nSECRET,2000-01-01,A\n")
+
+
+def run(action, export=EXPORT):
+    """Runs the copy, with a module that evaluates `action`. The export is also standard input."""
+    [module] = Path("copy").rglob("declass_dates.py")
+    real = Path(__file__).resolve().parent.parent / "python/declass_dates.py"
+    module.write_text(real.read_text() + SPY.format(action=action))
+    shutil.rmtree(module.parent / "__pycache__", ignore_errors=True)
+
+    program = Path("copy", Path(os.environ["PROGRAM"]).name)
+    window = ["--from", "2000-01-01", "--to", "2000-01-01"]
+    with EXPORT.open() as stdin:
+        command = [program, export, "--exemptions", "exemptions", *window]
+        return subprocess.run(command, stdin=stdin, capture_output=True, text=True)
+
+
+def attempt(action, export=EXPORT):
+    """Returns what the module got from `action`, or the error that stopped it."""
+    outcome = run(action, export)
+    assert (outcome.returncode, outcome.stderr) == (1, ""), outcome
+    return outcome.stdout.split("the module failed: ValueError: ")[1].strip()
+
+
+def reading(path):
+    return f"open({str(path)!r}).read()"
+
+
+class Sandbox(unittest.TestCase):
+    def test_the_exemption_folder_can_be_read(self):
+        self.assertEqual(attempt(reading(HERE / "exemptions/open.txt")), "got 'open'")
+
+    def test_the_export_cannot_be_read_by_any_name(self):
+        for name in ("export.csv", "exemptions/../export.csv", "exemptions/link.csv"):
+            self.assertEqual(attempt(reading(HERE / name)), "PermissionError", name)
+
+    def test_an_export_on_standard_input_cannot_be_read(self):
+        # The module's own standard input is an empty pipe.
+        self.assertEqual(attempt(reading("/dev/stdin"), export="/dev/stdin"), "got ''")
+
+    def test_the_files_beside_the_export_cannot_be_read_or_listed(self):
+        self.assertEqual(attempt(reading(HERE / "other.csv")), "PermissionError")
+        self.assertEqual(attempt(f"os.listdir({str(HERE)!r})"), "PermissionError")
+
+    def test_the_table_cannot_be_changed(self):
+        table = str(HERE / "exemptions/codes.csv")
+        self.assertEqual(attempt(f"open({table!r}, 'a')"), "PermissionError")
+
+    def test_there_is_no_network(self):
+        self.assertEqual(attempt("socket.socket().connect(('127.0.0.1', 9))"), "PermissionError")
+
+
+unittest.main()
