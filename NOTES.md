@@ -24,7 +24,8 @@ SPEC.md gives no formats and no formula, so these are guesses for the records of
 5. No file goes missing: one that's due in the window is listed, and so is every one that breaks a
    rule, with the code that produced the date.
 6. A leap year never shifts a result.
-7. The Python module can read no registry data but the exemption table's folder.
+7. The Python module can read no registry data but the exemption table's folder. So an export that's
+   in that folder is refused.
 
 ## Other rules
 - A date may fall on the origin or on the ceiling, and a review on the day of declassification.

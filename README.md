@@ -36,7 +36,8 @@ Both are CSV in UTF-8, with a header row. Other columns are ignored.
 The **export** has the columns `file`, `origin` (YYYY-MM-DD) and `codes` (separated by `;`).
 
 The **exemption table** is codes.csv, in the `--exemptions` folder. Python is sandboxed: it has no
-network, and can read only that folder and the system's libraries. So keep the export elsewhere.
+network, and can read only that folder and the system's libraries. So keep the export elsewhere. One
+that's in that folder, or below it, is refused.
 
 | Column | Meaning |
 |-|-|

@@ -44,6 +44,11 @@ fn assess_export(path: Path, folder: grants.Readable) -> List<File> {
   }
 }
 
+// A pipe or a missing folder may have no full path that the limits let us look up.
+fn is_stored_in(path: Path, folder: Path) -> Bool {
+  io.stat(path)?.kind == :file and io.exists(folder) and io.is_within(path, folder)
+}
+
 fn give_up(message: Str) -> u8 { io.report(2, "declass: {system.unquoted_line(message)}") }
 
 fn main() -> u8 {
@@ -75,6 +80,14 @@ fn main() -> u8 {
   options = cli.read<Options>("declass") catch e { return cli.report(e) }
   if options.from > options.to {
     return cli.report(cli.invalid("declass", "--from is after --to"))
+  }
+
+  is_exposed = is_stored_in(options.export.path(), options.exemptions.path()) catch e {
+    return give_up("can't tell whether the export is in the exemption folder: {e}")
+  }
+
+  if is_exposed {
+    return give_up("the export is in the exemption folder, which Python can read")
   }
 
   // The sandbox is only this narrow while the compiler can trace the folder to its option, which a

@@ -125,6 +125,14 @@ test "a table that can't be read gives no report" with scenarios {
   })
 }
 
+test "an export in the exemption folder is refused" with scenarios {
+  with_export("", () => {
+    write_file("testdata/exemptions/export.csv", "file,origin,codes\n")
+    expect run_command("testdata/exemptions/{year_2000}")
+      == refusal("the export is in the exemption folder, which Python can read")
+  })
+}
+
 test "a window that ends before it begins is refused" with scenarios {
   with_export("", () => {
     outcome = run_command("{inputs} --from 2000-01-02 --to 2000-01-01")

@@ -8,6 +8,7 @@ from pathlib import Path
 
 HERE = Path.cwd()
 EXPORT = HERE / "export.csv"
+WINDOW = ["--from", "2000-01-01", "--to", "2000-01-01"]
 
 # This goes after the real module. It fails on the export's file, to get its findings in the report.
 SPY = """
@@ -48,9 +49,8 @@ def run(action, export=EXPORT):
     shutil.rmtree(module.parent / "__pycache__", ignore_errors=True)
 
     program = Path("copy", Path(os.environ["PROGRAM"]).name)
-    window = ["--from", "2000-01-01", "--to", "2000-01-01"]
     with EXPORT.open() as stdin:
-        command = [program, export, "--exemptions", "exemptions", *window]
+        command = [program, export, "--exemptions", "exemptions", *WINDOW]
         return subprocess.run(command, stdin=stdin, capture_output=True, text=True)
 
 
@@ -76,6 +76,21 @@ class Sandbox(unittest.TestCase):
     def test_an_export_on_standard_input_cannot_be_read(self):
         # The module's own standard input is an empty pipe.
         self.assertEqual(attempt(reading("/dev/stdin"), export="/dev/stdin"), "got ''")
+
+    def test_an_export_in_the_exemption_folder_is_refused(self):
+        Path("exemptions/2027").mkdir()
+        shutil.copy(EXPORT, "exemptions/2027")
+        Path("shortcut").symlink_to("exemptions/2027")
+        refusal = "declass: the export is in the exemption folder, which Python can read\n"
+        for folder in ("exemptions/2027", HERE / "exemptions/2027", "shortcut"):
+            outcome = run("None", export=Path(folder, "export.csv"))
+            self.assertEqual((outcome.returncode, outcome.stdout, outcome.stderr), (2, "", refusal))
+
+    def test_an_export_may_come_from_a_pipe(self):
+        script = '"$PROGRAM" <(cat export.csv) --exemptions exemptions "$@"'
+        command = ["bash", "-c", script, "bash", *WINDOW]
+        outcome = subprocess.run(command, capture_output=True, text=True)
+        self.assertEqual((outcome.returncode, outcome.stderr), (0, ""))
 
     def test_the_files_beside_the_export_cannot_be_read_or_listed(self):
         self.assertEqual(attempt(reading(HERE / "other.csv")), "PermissionError")
