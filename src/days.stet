@@ -21,3 +21,21 @@ expect parse("2023-02-29") is none and parse("2027") is none and parse("") is no
 expect format(-1) == "1969-12-31" and format(last_day + 1) == "day 2932897"
 
 test "a day that's printed reads back the same" (day: Day) { expect parse(format(day)) == day }
+
+// Reading and printing could agree and both be wrong, so this counts the days without `time`.
+test "each date is one day after the one before, through every kind of leap year" {
+  var day = -25_567  // 1900-01-01
+  for year in 1900..=2100 {
+    is_leap = year % 4 == 0 and (year % 100 != 0 or year % 400 == 0)
+    for at, length in [31, if is_leap { 29 } else { 28 }, 31, 30, 31, 30, 31, 31, 30, 31, 30, 31] {
+      month = "{year}-{(at + 1).zero_pad(2)}"
+      for day_of_month in 1..=length {
+        date = "{month}-{day_of_month.zero_pad(2)}"
+        expect parse(date) == day and format(day) == date
+        day += 1
+      }
+
+      expect parse("{month}-{length + 1}") is none
+    }
+  }
+}

@@ -2,6 +2,7 @@
 // testdata/, so both are given the same table.
 import time
 import server/scenarios { CommandResult, run_command, write_file }
+import ./calculator { Calculators }
 
 const table_bytes: [u8] = embed "../testdata/exemptions/codes.csv"
 const table_path = "testdata/exemptions/codes.csv"
@@ -114,6 +115,23 @@ test "an export that can't be read gives no report" with scenarios {
     expect run_command(year_2000) == refusal(
       "can't read the export: a row has a different number of cells than the header, on line 3"
     )
+  })
+}
+
+test "an export that's missing or empty doesn't pass for a clean one" with scenarios {
+  with_export("", () => {
+    expect run_command("missing/{year_2000}")
+      == refusal("can't read the export: \"missing/export.csv\": no such file or folder")
+
+    write_file("export.csv", "")
+    expect run_command(year_2000) == refusal("can't read the export: there's no column named file")
+  })
+}
+
+test "a module that doesn't answer gives no report" with scenarios {
+  with_export("F-1,2000-01-01,NEW\nF-2,2000-01-01,LOW\n", () => {
+    Calculators.dates.answer_next(:timed_out)
+    expect run_command(year_2000) == refusal("the module gave no answer for the file on line 3")
   })
 }
 

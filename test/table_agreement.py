@@ -133,5 +133,10 @@ class Agreement(unittest.TestCase):
                 expected = [row[column] for row in rows]
                 self.assertEqual(days_in(pattern, outcome.stdout), expected, f"seed {seed}")
 
+    def test_a_table_that_only_the_module_refuses_gives_no_report(self):
+        outcome = run("code,rank,ceiling_days\nA,1,5\n", ["A"])
+        self.assertEqual((outcome.returncode, outcome.stdout), (2, ""))
+        self.assertIn("codes.csv has no column review_days", outcome.stderr)
+
 
 unittest.main()
