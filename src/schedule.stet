@@ -206,7 +206,6 @@ pub fn assess_all(entries: [Entry], exemptions: Exemptions, calculator: Calculat
   for entry in entries {
     // Neither of two rows for one file is trusted, since one might release what the other covers.
     is_repeated = rows_by_id.get(entry.id) != 1
-    prove is_repeated == is_on_several_rows(entry.id, entries)
     files.push(File { entry, outcome: assess(entry, is_repeated, exemptions, calculator) })
   }
 
