@@ -36,8 +36,8 @@ Both are CSV in UTF-8, with a header row. Other columns are ignored.
 The **export** has the columns `file`, `origin` (YYYY-MM-DD) and `codes` (separated by `;`).
 
 The **exemption table** is codes.csv, in the `--exemptions` folder. Python is sandboxed: it has no
-network, and can read only that folder and the system's libraries. So keep the export elsewhere. One
-that's in that folder, or below it, is refused.
+network, and can read only that folder and the system's libraries. So keep the export elsewhere.
+One that's in that folder, or below it, is refused.
 
 | Column | Meaning |
 |-|-|
@@ -50,17 +50,48 @@ that's in that folder, or below it, is refused.
 NOTES.md lists the choices that the office should confirm.
 
 ## What's proved
-Whatever Python answers, given the export and the table as they were read:
+These hold whatever Python answers. They start from the export and the table as they were parsed,
+and are about runs that don't crash.
+
+For each file:
+- It ends up scheduled, in breach or rejected, unless the module gives no answer and the run stops.
 - A scheduled file's review is on or after its origin, and on or before its declassification, which
   is on or before the ceiling of its most restrictive code.
-- Dates that obey those rules are never called a breach.
-- A code that isn't in the table rejects its file, with the code's text and position.
-- Every row ends up scheduled, in breach or rejected, unless the whole run stops.
-- The due list has every scheduled date in the window, and no other date.
+- A file is in breach only if its dates break one of those rules. Each broken rule is given once,
+  and no other, with the file's own origin, ceiling and most restrictive code.
+- A row with no id, a repeated id, a bad origin, no codes or an unknown code is rejected for each of
+  those that's true, and for nothing else. An unknown code is given with its text and position.
+- Any other row gets the dates that the module gave for its origin and codes, unchanged. It's only
+  rejected if the module failed on them.
 
-**Checked on every call:** each date that Python returns names one of the file's own codes. If it
-doesn't, the run stops with exit code 101 and no report.
+For the report:
+- The due list has every scheduled date in the window once, and no other date. It's in order of day,
+  and then of the export.
+- The other two lists have one row for each breach and each reason for a rejection, with the file's
+  line and id. A breach's row names the code that the module gave for the date at fault.
+- Each list's count is the number of files in it.
+- Apart from `--help` and a bad command line, it exits with 2 or prints the whole report for the
+  chosen window. It then exits with 1 if any file is in breach or rejected, and otherwise with 0.
 
-**Only tested:** that Python computes the right dates, reading the CSV files and calendar dates,
-rejecting a file for other reasons, that a sound file isn't rejected, and ordering and printing the
-three lists.
+The proofs about the lists stop at their cells and counts. The wording of a problem, and laying
+those out under the right headings, are only tested.
+
+## What's checked as it runs
+- Each date that Python returns names one of the file's own codes. If it doesn't, the run stops with
+  exit code 101 and no report.
+- The operating system keeps Python in its sandbox. The export is refused if its path, with links
+  followed, is in the exemption folder. That doesn't notice a copy or a hard link there, or an
+  export among the system's libraries, as under /usr. Python has already started by then, so the
+  refusal points out a mistake, and wouldn't stop a hostile module from reading that export.
+
+## What's only tested
+- That Python computes the right dates, and names the right code for each.
+- Reading the two CSV files, and that valid ones lead to a report.
+- That Python and the command read the same codes and numbers in the table
+  (test/table_agreement.py).
+- Turning dates into day numbers and back, which is compared with a plain count of the days from
+  1900 to 2100.
+- That a prying module can't read the export or the files beside it, change the table or use the
+  network (test/sandbox.py).
+- The report's text. All of it but its spacing is compared with a simple model on generated exports,
+  along with the exit code.
