@@ -58,6 +58,10 @@ class ComputeDates(unittest.TestCase):
             with self.assertRaisesRegex(ValueError, "declassify_days of code 'A' isn't a whole"):
                 compute_dates(table_of(f"{HEADER}A,1,{cell}\n"), 0, ["A"])
 
+    def test_nine_thousand_days_are_not_read_as_nine(self):
+        with self.assertRaisesRegex(ValueError, "declassify_days of code 'A' isn't a whole"):
+            compute_dates(table_of(f"{HEADER}A,1,9.000\n"), 0, ["A"])
+
 
 class LoadTable(unittest.TestCase):
     def test_a_spreadsheets_file_is_read(self):
