@@ -115,9 +115,26 @@ class Agreement(unittest.TestCase):
         # A ceiling can't be negative, so these have no minus sign.
         for size in range(4):
             cells += map("".join, itertools.product("01.+ ", repeat=size))
+        for whole, zeros in itertools.product(["", "0", "9", "+90", " 900", "9000"], range(7)):
+            cells += [f"{whole}.{'0' * zeros}", f"{whole}.{'0' * zeros} "]
 
         readings = zip(cells, in_parallel(ceiling_in, cells), periods_in(cells), strict=True)
         self.assertEqual([(cell[:20], a, b) for cell, a, b in readings if a != b], [])
+
+    def test_a_number_with_grouped_digits_is_never_taken_for_another(self):
+        # The parsers could agree and both be wrong, so this starts from the number that was meant.
+        numbers = [1000, 1825, 9000, 9100, 10_000, 18_250, 90_000]
+        separators = [",", ".", " ", "'", "_", "\u00a0", "\u202f", "\u066c"]
+        written = [
+            (f"{number:,}".replace(",", separator) + fraction, number)
+            for number, separator, fraction in itertools.product(numbers, separators, ["", ".00"])
+        ]
+
+        cells = [cell for cell, _ in written]
+        for readings in (in_parallel(ceiling_in, cells), periods_in(cells)):
+            pairs = zip(written, readings, strict=True)
+            misread = [(cell, days) for (cell, meant), days in pairs if days not in (meant, None)]
+            self.assertEqual(misread, [])
 
     def test_each_code_gets_its_own_row_whatever_the_layout(self):
         tables = [awkward_table(random.Random(seed)) for seed in range(100)]
