@@ -36,6 +36,7 @@ SPEC.md gives no formats and no formula, so these are guesses for the records of
   as when one of its codes has a period that isn't a whole number.
 - Every number in the table is written in the same way: ASCII digits, which may have a sign, a
   fraction of zero as in `10.0`, and spaces around them. `1_0`, `1e1` and `1,000` aren't numbers.
+  Nor is `9.000`, with exactly three zeros, which could mean nine or nine thousand.
 - If an id is on several rows, all are rejected, since one might release what another covers.
 - If several codes give the same date, the report names the one that comes first on the file.
 - A negative review or declassification period is computed as written, and then checked.

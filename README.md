@@ -87,8 +87,8 @@ those out under the right headings, are only tested.
 ## What's only tested
 - That Python computes the right dates, and names the right code for each.
 - Reading the two CSV files, and that valid ones lead to a report.
-- That Python and the command read the same codes and numbers in the table
-  (test/table_agreement.py).
+- That Python and the command read the same codes and numbers in the table, and that neither takes
+  a number with grouped digits for another (test/table_agreement.py).
 - Turning dates into day numbers and back, which is compared with a plain count of the days from
   1900 to 2100.
 - That a prying module can't read the export or the files beside it, change the table or use the

@@ -14,7 +14,8 @@ TABLE_FILE = "codes.csv"
 
 # A whole number, as the command reads one in the table's other columns: ASCII digits, which may
 # have a sign and a fraction of zero. int() alone would take "1_0" for 10, and refuse "10.0".
-WHOLE_NUMBER = re.compile(r"([+-]?)(?=[0-9.])([0-9]*)(?:\.0+)?")
+# The fraction can't be exactly three zeros, since "9.000" often means nine thousand.
+WHOLE_NUMBER = re.compile(r"([+-]?)(?=[0-9.])([0-9]*)(?:\.(?!000$)0+)?")
 
 # A day number, and the exemption code that produced it.
 Deadline = namedtuple("Deadline", "day code")
