@@ -143,6 +143,20 @@ test "a table that can't be read gives no report" with scenarios {
   })
 }
 
+test "a table that's replaced between the two readings gives no report" with scenarios {
+  // The file is past its ceiling by this table and by Python's. It would pass with this table's
+  // ceiling and Python's dates.
+  with_export("F,2000-01-01,HIGH;LONG\n", () => {
+    write_file(table_path, """
+      code,rank,review_days,declassify_days,ceiling_days
+      HIGH,3,20,200,450
+      LONG,2,30,500,500
+      """)
+    expect run_command(year_2000)
+      == refusal("the exemption table changed while it was being read, so run this again")
+  })
+}
+
 test "an export in the exemption folder is refused" with scenarios {
   with_export("", () => {
     write_file("testdata/exemptions/export.csv", "file,origin,codes\n")
