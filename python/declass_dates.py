@@ -6,6 +6,7 @@ to check.
 """
 import csv
 import functools
+import io
 import os
 import re
 from collections import namedtuple
@@ -33,9 +34,21 @@ class UnknownCode(ValueError):
 
 def load_table(folder):
     """Reads the exemption table in `folder`, and returns its rows by code."""
-    with open(os.path.join(folder, TABLE_FILE), encoding="utf-8-sig", newline="") as file:
-        # A spreadsheet saves a blank row as a line of commas.
-        rows = [cells for cells in csv.reader(file) if any(cells)]
+    return parse_table(read_table_text(folder))
+
+
+def read_table_text(folder):
+    """Returns the exemption table in `folder`, exactly as it's written."""
+    with open(os.path.join(folder, TABLE_FILE), encoding="utf-8", newline="") as file:
+        return file.read()
+
+
+def parse_table(text):
+    """Returns the rows of an exemption table by code."""
+    lines = io.StringIO(text.removeprefix("\ufeff"), newline="")
+
+    # A spreadsheet saves a blank row as a line of commas.
+    rows = [cells for cells in csv.reader(lines) if any(cells)]
 
     columns = rows[0] if rows else []
     for column in ("code", "review_days", "declassify_days"):

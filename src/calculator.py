@@ -18,12 +18,16 @@ def to_stet(deadline):
 
 
 class Calculator:
-    def __init__(self, table):
-        self.table = table
+    def __init__(self, text):
+        self.text = text
+        self.table = declass_dates.parse_table(text)
 
     @staticmethod
     def open(exemptions):
-        return Calculator(declass_dates.load_table(exemptions))
+        return Calculator(declass_dates.read_table_text(exemptions))
+
+    def table_text(self):
+        return self.text
 
     def dates(self, origin, codes):
         dates = declass_dates.compute_dates(self.table, origin, codes)

@@ -9,6 +9,9 @@ pub foreign type Calculator
 pub port Calculators {
   Calculator.open(exemptions: grants.Readable) -> Calculator fails glue.LibraryError
 
+  // The table as the module read it. The file may have changed since.
+  Calculator.table_text(self) readonly -> Text
+
   // The office's rules aren't in the guarded claim. That would stop the run at the first date that
   // broke one, and reviewers need a list of them all, so rules.stet checks those.
   Calculator.dates(self, origin: Int, codes: [Text]) readonly within 30s

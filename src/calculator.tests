@@ -1,6 +1,8 @@
 // These call the real Python module, in its sandbox.
 import ./rules { Deadline }
 
+const table_bytes: [u8] = embed "../testdata/exemptions/codes.csv"
+
 fn open() -> Calculator { Calculator.open(grants.readable("testdata/exemptions")) }
 
 test "each date comes back with the code that produced it" {
@@ -18,6 +20,10 @@ test "the module rejects an unknown code by itself" {
 test "a day that doesn't fit in an Int fails that call, and names its code" {
   expect open().dates(0, ["HUGE"]) is :failed(error)
     and error.message == "OverflowError: code 'HUGE' gives day 99999999999999999999"
+}
+
+test "the module gives back the table that it read" {
+  expect open().table_text().bytes == table_bytes
 }
 
 test "a folder with no table can't be opened" {

@@ -4,7 +4,7 @@ import grants
 import io
 import system
 import time
-import ./calculator { Calculator }
+import ./calculator { Calculator, Calculators }
 import ./due { Window }
 import ./exemptions { Exemptions }
 import ./export
@@ -75,6 +75,13 @@ fn main() -> u8 {
       and rows == entries
       and last Exemptions.parse returned parsed
       and identical(parsed, known)
+  }
+
+  // The ceilings come from the same table as the module's dates.
+  claim before schedule.assess_all(_, _, _) {
+    Calculators.open.calls.size == 1
+      and last Exemptions.parse(text) returned _
+      and last Calculators.table_text returned text
   }
 
   options = cli.read<Options>("declass") catch e { return cli.report(e) }
