@@ -26,6 +26,8 @@ SPEC.md gives no formats and no formula, so these are guesses for the records of
 6. A leap year never shifts a result.
 7. The Python module can read no registry data but the exemption table's folder. So an export that's
    in that folder is refused.
+8. A report's dates and its ceilings come from one version of the table. If the table changes
+   between the command's reading and Python's, there's no report.
 
 ## Other rules
 - A date may fall on the origin or on the ceiling, and a review on the day of declassification.

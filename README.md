@@ -79,6 +79,8 @@ those out under the right headings, are only tested.
 ## What's checked as it runs
 - Each date that Python returns names one of the file's own codes. If it doesn't, the run stops with
   exit code 101 and no report.
+- Python read the same table as the command, by its own account. If the table was replaced in
+  between, the run stops with exit code 2. It's proved that no file is assessed without this check.
 - The operating system keeps Python in its sandbox. The export is refused if its path, with links
   followed, is in the exemption folder. That doesn't notice a copy or a hard link there, or an
   export among the system's libraries, as under /usr. Python has already started by then, so the

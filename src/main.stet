@@ -26,17 +26,29 @@ Options is cli.Cli {
 
 type Failure { message: Text }
 
+fn read_table(folder: grants.Readable) -> (Text, Exemptions) {
+  text = folder.read_text("codes.csv")
+  known = Exemptions.parse(text)
+  (text, known)
+}
+
 fn assess_export(path: Path, folder: grants.Readable) -> List<File> {
   entries = export.parse(io.read_text(path)) catch e {
     fail Failure { message: "can't read the export: {e}" }
   }
 
-  known = Exemptions.parse(folder.read_text("codes.csv")) catch e {
+  (table_text, known) = read_table(folder) catch e {
     fail Failure { message: "can't read the exemption table: {e}" }
   }
 
   python = Calculator.open(folder) catch e {
     fail Failure { message: "the module can't load the exemption table: {e}" }
+  }
+
+  if python.table_text() != table_text {
+    fail Failure {
+      message: "the exemption table changed while it was being read, so run this again",
+    }
   }
 
   schedule.assess_all(entries, known, python) catch e {
