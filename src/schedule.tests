@@ -51,6 +51,11 @@ test "a file that's in the export twice is never scheduled" {
     is [:rejected([:repeated_id]), :scheduled(_), :rejected([:repeated_id])]
 }
 
+test "an invisible mark doesn't make a second file of one that's in the export twice" {
+  expect outcomes("F,1970-01-01,LOW\nF\u{200e},1970-01-01,HIGH")
+    == [:rejected([:repeated_id]), :rejected([:repeated_id])]
+}
+
 test "a file that the module fails on doesn't hold up the next" {
   expect outcomes("F,1970-01-01,BLANK\nG,1970-01-01,LOW")
     is [:rejected([:module_failed(_)]), :scheduled(_)]
