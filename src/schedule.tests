@@ -1,6 +1,7 @@
 import grants
 import sim
 import tasks
+import unicode
 import ./calculator { Calculators }
 import ./rules { Deadline }
 
@@ -54,6 +55,50 @@ test "a file that's in the export twice is never scheduled" {
 test "an invisible mark doesn't make a second file of one that's in the export twice" {
   expect outcomes("F,1970-01-01,LOW\nF\u{200e},1970-01-01,HIGH")
     == [:rejected([:repeated_id]), :rejected([:repeated_id])]
+}
+
+fn outcomes_of_ids(ids: [Text]) -> List<Outcome> {
+  outcomes(ids.map(id => "\"{id}\",1970-01-01,LOW\n").join(""))
+}
+
+// The two ids of each pair look the same, and no two pairs do.
+fn expect_one_file_each(pairs: [(Text, Text)]) {
+  found = outcomes_of_ids(pairs.flat_map(pair => [pair.0, pair.1]))
+  expect pairs.size > 0 and found.size == 2 * pairs.size
+  expect found.count(outcome => outcome != :rejected([:repeated_id])) == 0
+}
+
+fn chars_where(is_wanted: fn(Char) -> Bool) -> List<Char> {
+  var chars = List<Char>()
+  for code in 0..=0x10ffff {
+    if Char.of(u32(code)) is some(c) and is_wanted(c) { chars.push(c) }
+  }
+
+  chars
+}
+
+test "no character that can't be seen makes an id, or a new one" {
+  unseen = chars_where(c => {
+    c.is_space() or unicode.is_default_ignorable(c) or unicode.category(c) is :control
+  })
+
+  expect_one_file_each(unseen.map(c => ("F{Int(c)}", "{c}F{Int(c)}")))
+  expect_one_file_each(unseen.map(c => ("F{Int(c)}", "F{Int(c)}{c} {c}")))
+  expect_one_file_each(unseen.map(c => {
+    (if c.is_space() { "F {Int(c)}" } else { "F{Int(c)}" }, "F{c}{Int(c)}")
+  }))
+
+  expect outcomes_of_ids(unseen.map(c => "{c}")).all(outcome => outcome == :rejected([:no_id]))
+}
+
+test "no way of encoding an accent makes a new id" {
+  composed = chars_where(c => unicode.is_letter(c) and unicode.nfd("{c}") != "{c}")
+  expect_one_file_each(composed.map(c => ("{Int(c)}{c}", "{Int(c)}{unicode.nfd("{c}")}")))
+}
+
+test "ids that can be told apart are different files" {
+  ids: List<Text> = ["E1", "e1", "E 1", "E-1", "E01", "É1", "È1", "E¹", "文1", "件1"]
+  expect outcomes_of_ids(ids).all(outcome => outcome is :scheduled(_))
 }
 
 test "a file that the module fails on doesn't hold up the next" {
