@@ -45,7 +45,8 @@ SPEC.md gives no formats and no formula, so these are guesses for the records of
 - There's no report if either CSV file is malformed or lacks a column, if the table repeats a code
   or has a bad code, rank or ceiling, or if the module takes over 30 seconds on one file.
 - Below the header, rows whose cells are all empty are skipped. Above it, only blank lines are.
-- Ids are compared exactly, so two that differ in case or by a no-break space are two files.
+- Two ids are the same if they differ only in invisible characters, in the kind of a space or in how
+  an accent is encoded. An id with nothing visible is no id. Case counts.
 - The report shows a control character as U+FFFD, and leaves out the invisible marks of text
   direction. So an unknown code that holds such a mark looks like the code without it.
 - A date outside the years 0000 to 9999 is printed as `day N`, where day 0 is 1970-01-01.

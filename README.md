@@ -91,6 +91,7 @@ those out under the right headings, are only tested.
 - Reading the two CSV files, and that valid ones lead to a report.
 - That Python and the command read the same codes and numbers in the table, and that neither takes
   a number with grouped digits for another (test/table_agreement.py).
+- Which ids count as the same, or as blank. That's tried with each invisible character and accent.
 - Turning dates into day numbers and back, which is compared with a plain count of the days from
   1900 to 2100.
 - That a prying module can't read the export or the files beside it, change the table or use the

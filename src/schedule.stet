@@ -4,6 +4,7 @@ import ./days { Day }
 import ./exemptions { Exemption, Exemptions, UnknownCode }
 import ./export { Entry }
 import ./rules { Breach, Dates }
+import ./spelling { as_seen }
 
 pub data File { entry: Entry, outcome: Outcome }
 
@@ -58,12 +59,12 @@ spec fn rejects_unknown_codes(entry: Entry, outcome: Outcome, exemptions: Exempt
 }
 
 spec fn is_on_several_rows(id: Str, entries: [Entry]) -> Bool {
-  entries.count(entry => entry.id == id) > 1
+  entries.count(entry => as_seen(entry.id) == as_seen(id)) > 1
 }
 
 // Whether there's nothing wrong with the row.
 spec fn is_sound(entry: Entry, is_repeated: Bool, exemptions: Exemptions) -> Bool {
-  entry.id != ""
+  as_seen(entry.id) != ""
     and not is_repeated
     and days.parse(entry.origin) is not none
     and entry.codes.size > 0
@@ -79,8 +80,8 @@ spec fn are_faults_of(
 ) -> Bool {
   every reason: Rejection {
     reasons.has(reason) == match reason {
-      :no_id => entry.id == ""
-      :repeated_id => entry.id != "" and is_repeated
+      :no_id => as_seen(entry.id) == ""
+      :repeated_id => as_seen(entry.id) != "" and is_repeated
       :bad_origin => days.parse(entry.origin) is none
       :no_codes => entry.codes.size == 0
       :unknown_code(code) =>
@@ -196,16 +197,16 @@ pub fn assess_all(entries: [Entry], exemptions: Exemptions, calculator: Calculat
   var rows_by_id = Map<Text, Int>()
   for at, entry in entries {
     invariant every id: Text {
-      (rows_by_id.get(id) else 0) == entries[..at].count(row => row.id == id)
+      (rows_by_id.get(id) else 0) == entries[..at].count(row => as_seen(row.id) == id)
     }
 
-    rows_by_id.increment(entry.id)
+    rows_by_id.increment(as_seen(entry.id))
   }
 
   var files = List<File>()
   for entry in entries {
     // Neither of two rows for one file is trusted, since one might release what the other covers.
-    is_repeated = rows_by_id.get(entry.id) != 1
+    is_repeated = rows_by_id.get(as_seen(entry.id)) != 1
     files.push(File { entry, outcome: assess(entry, is_repeated, exemptions, calculator) })
   }
 
@@ -250,7 +251,12 @@ fn rejections(entry: Entry, is_repeated: Bool, exemptions: Exemptions) -> List<R
   claim are_faults_of(entry, result, is_repeated, exemptions)
 
   var reasons = List<Rejection>()
-  if entry.id.is_empty() { reasons.push(:no_id) } else if is_repeated { reasons.push(:repeated_id) }
+  if as_seen(entry.id).is_empty() {
+    reasons.push(:no_id)
+  } else if is_repeated {
+    reasons.push(:repeated_id)
+  }
+
   if days.parse(entry.origin) is none { reasons.push(:bad_origin) }
   if entry.codes.is_empty() { reasons.push(:no_codes) }
   for unknown in exemptions.unknown_codes(entry.codes) { reasons.push(:unknown_code(unknown)) }

@@ -1,0 +1,17 @@
+// Handles the differences between two texts that a reader can't see.
+import unicode
+
+// Returns what a reader sees of `text`, for comparing. That has no invisible characters, one kind
+// of space, none of those at either end, and one encoding of each accented letter.
+pub fn as_seen(text: Str) -> Text {
+  var seen = ""
+  for c in text.chars {
+    if c.is_space() { seen.push(' ') } else if not is_invisible(c) { seen.push_char(c) }
+  }
+
+  unicode.nfc(seen.trim())
+}
+
+fn is_invisible(c: Char) -> Bool {
+  unicode.is_default_ignorable(c) or unicode.category(c) is :control
+}
