@@ -106,6 +106,14 @@ test "a line break in the export can't forge a line of the report" with scenario
   })
 }
 
+test "an unknown code or a bad origin isn't shown as a good one" with scenarios {
+  with_export("F,\u{200e}2000-01-01,LOW\u{200e}\n", () => {
+    stdout = run_command(year_2000).stdout
+    expect stdout.contains("origin \"<U+200E>2000-01-01\" isn't a date")
+    expect stdout.contains("unknown code \"LOW<U+200E>\" at position 1")
+  })
+}
+
 fn refusal(message: Str) -> CommandResult {
   CommandResult { exit_code: 2, stderr: "declass: {message}\n" }
 }
