@@ -47,6 +47,6 @@ SPEC.md gives no formats and no formula, so these are guesses for the records of
 - Below the header, rows whose cells are all empty are skipped. Above it, only blank lines are.
 - Two ids are the same if they differ only in invisible characters, in the kind of a space or in how
   an accent is encoded. An id with nothing visible is no id. Case counts.
-- The report shows a control character as U+FFFD, and leaves out the invisible marks of text
-  direction. So an unknown code that holds such a mark looks like the code without it.
+- The report shows an invisible or unprintable character, or an unusual space, by its number, as in
+  `LOW<U+200E>`. A letter that only looks like another, such as a Cyrillic A, is printed as it is.
 - A date outside the years 0000 to 9999 is printed as `day N`, where day 0 is 1970-01-01.

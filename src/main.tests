@@ -102,7 +102,7 @@ test "a date past the end of the calendar is reported as a day number" with scen
 
 test "a line break in the export can't forge a line of the report" with scenarios {
   with_export("\"F\nforged\",2000-01-01,LOW\n", () => {
-    expect run_command(year_2000).stdout.contains("F\u{fffd}forged")
+    expect run_command(year_2000).stdout.contains("F<U+000A>forged")
   })
 }
 

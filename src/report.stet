@@ -5,6 +5,7 @@ import ./due { Window }
 import ./export { Entry }
 import ./rules { Breach }
 import ./schedule { File, Finding, Rejection }
+import ./spelling { spell_out }
 
 // One of the report's three lists. A file may have several rows, but is counted once.
 data Section { file_count: Int = 0, rows: List<List<Text>> = [] }
@@ -18,10 +19,14 @@ pub fn render(window: Window, files: [File]) -> Text {
   ].join("\n")
 }
 
-// The table replaces control characters, so text from the export can't forge a line of the report.
+// Cells are spelled out, so text from the export can't pass for other text or forge a line.
 fn lay_out(title: Str, take columns: List<Text>, take section: Section) -> Text {
   heading = "{title}: {section.file_count.with_noun("file", "files")}\n"
   if section.rows.is_empty() { return heading }
+  for edit row in section.rows {
+    for edit cell in row { cell = spell_out(cell) }
+  }
+
   section.rows.insert(0, columns)
   heading + unicode.format_table(section.rows, [])
 }

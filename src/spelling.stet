@@ -12,6 +12,20 @@ pub fn as_seen(text: Str) -> Text {
   unicode.nfc(seen.trim())
 }
 
+// Writes each character that a reader couldn't see or identify as its number, such as <U+200E>.
+pub fn spell_out(text: Str) -> Text {
+  var spelled = ""
+  for c in text.chars {
+    if unicode.is_printable(c) and not is_invisible(c) {
+      spelled.push_char(c)
+    } else {
+      spelled.add("<U+{Int(c).hex(4).upper_ascii()}>")
+    }
+  }
+
+  spelled
+}
+
 fn is_invisible(c: Char) -> Bool {
   unicode.is_default_ignorable(c) or unicode.category(c) is :control
 }
