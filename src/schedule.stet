@@ -220,6 +220,11 @@ fn assess(
   calculator: Calculator,
 ) -> Outcome {
   claim if succeeds { rejects_unknown_codes(entry, result, exemptions) }
+  claim if succeeds and result is :scheduled(dates) { obeys_rules(entry, dates, exemptions) }
+  claim if succeeds and result is :in_breach(finding) {
+    not obeys_rules(entry, finding.dates, exemptions)
+  }
+
   claim if succeeds and result is :in_breach(finding) {
     has_own_limits(entry, finding, exemptions) and lists_broken_rules(finding)
   }
