@@ -239,6 +239,8 @@ fn assess(
     }
   }
 
+  claim fails == (Calculators.dates returned :timed_out | :canceled | :malformed)
+
   reasons = rejections(entry, is_repeated, exemptions)
   if not reasons.is_empty() { return :rejected(reasons) }
 
