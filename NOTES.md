@@ -14,6 +14,18 @@ SPEC.md gives no formats and no formula, so these are guesses for the records of
    whole day numbers everywhere in between, and the table's periods are in days, never years.
 5. **Should overdue files be listed?** The export doesn't say which reviews were done, so only
    dates in the window are listed. An earlier `--from` shows older ones.
+6. **Can the registry mark the end of its files?** A file that's cut short can still be valid CSV.
+   An export that ends in `A;B` and loses `;B`, or a table whose last period loses a digit, gives an
+   early release with no warning. Requiring a final line break would catch a cut inside a row, but
+   would refuse some whole files. Only a count or a checksum would catch lost rows.
+7. **Is there an earliest day for a release?** Here it's the origin, so a period that's mistyped as
+   too short, or a module that answers too early, breaks no rule. A minimum for each code would
+   catch both.
+8. **Are `FO-1` and `fo-1` one file?** Here they're two, so one can be listed for release while the
+   other is still covered. If they're one, both rows should be rejected as repeats.
+9. **Must the sandbox stop a hostile module from reading an export in the exemption folder?** Python
+   gets the whole folder, as SPEC.md advises, and starts before such an export is refused. Handing
+   it only the table's text would close that, and it would then need no folder at all.
 
 ## Rules that must always hold
 1. No file is scheduled for a date before its origin.
@@ -36,14 +48,15 @@ SPEC.md gives no formats and no formula, so these are guesses for the records of
   dropped. An empty code, as in `A;;B` or `A;`, is an unknown one. Positions count from 1.
 - A file is also rejected if it has no id, no codes or a bad origin, or if the module fails on it,
   as when one of its codes has a period that isn't a whole number.
-- Every number in the table is written in the same way: ASCII digits, which may have a sign, a
-  fraction of zero as in `10.0`, and spaces around them. `1_0`, `1e1` and `1,000` aren't numbers.
-  Nor is `9.000`, with exactly three zeros, which could mean nine or nine thousand.
+- A number in the table is ASCII digits, which may have a sign, a fraction of zero as in `10.0`, and
+  spaces around them. `1_0`, `1e1` and `1,000` aren't numbers. Nor is `9.000`, with exactly three
+  zeros, which could mean nine or nine thousand. Only a rank or a ceiling may be written as `1e+3`.
 - If an id is on several rows, all are rejected, since one might release what another covers.
 - If several codes give the same date, the report names the one that comes first on the file.
 - A negative review or declassification period is computed as written, and then checked.
 - There's no report if either CSV file is malformed or lacks a column, if the table repeats a code
-  or has a bad code, rank or ceiling, or if the module takes over 30 seconds on one file.
+  or has a bad code, rank or ceiling, or if the module takes over 30 seconds on one file. Loading
+  the table has no time limit.
 - Below the header, rows whose cells are all empty are skipped. Above it, only blank lines are.
 - Two ids are the same if they differ only in invisible characters, in the kind of a space or in how
   an accent is encoded. An id with nothing visible is no id. Case counts.

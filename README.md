@@ -31,7 +31,7 @@ The exit code is 0 if they're empty, 1 if they aren't, and 2 if the report could
 A million files take about 16 seconds and 600 MB.
 
 ## Inputs
-Both are CSV in UTF-8, with a header row. Other columns are ignored.
+Both are CSV in UTF-8, with a header row. Other columns are ignored, but no two may share a name.
 
 The **export** has the columns `file`, `origin` (YYYY-MM-DD) and `codes` (separated by `;`).
 
@@ -69,7 +69,7 @@ For the report:
   and then of the export.
 - The other two lists have one row for each breach and each reason for a rejection, with the file's
   line and id. A breach's row names the code that the module gave for the date at fault.
-- Each list's count is the number of files in it.
+- Each list's count is the number of the export's rows in it, so an id on two rows counts twice.
 - Apart from `--help` and a bad command line, it exits with 2 or prints the whole report for the
   chosen window. It then exits with 1 if any file is in breach or rejected, and otherwise with 0.
 
@@ -87,10 +87,12 @@ those out under the right headings, are only tested.
   refusal points out a mistake, and wouldn't stop a hostile module from reading that export.
 
 ## What's only tested
-- That Python computes the right dates, and names the right code for each.
+- That Python computes the right dates, and names the right code for each. A release that's too
+  early breaks none of the office's rules, as long as it isn't before the review or the origin.
 - Reading the two CSV files, and that valid ones lead to a report.
 - That Python and the command read the same codes and numbers in the table, and that neither takes
-  a number with grouped digits for another (test/table_agreement.py).
+  a number with grouped digits for another (test/table_agreement.py). They differ on `1e+3`, which
+  only the command accepts.
 - Which ids count as the same, or as blank. That's tried with each invisible character and accent.
 - Turning dates into day numbers and back, which is compared with a plain count of the days from
   1900 to 2100.
