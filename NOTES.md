@@ -1,31 +1,10 @@
 # Notes
 
 ## Open questions
-SPEC.md gives no formats and no formula, so these are guesses for the records office to confirm.
-
-1. **Is a ceiling a length of time or a fixed date?** Here it's a number of days after the file's
-   origin, which no other code on the file can extend.
-2. **Which code is the most restrictive?** The one with the highest `rank` in the exemption table.
-   If several share that rank, the one with the shortest ceiling, so that none of theirs is passed.
-3. **How do several codes combine?** A file is reviewed when the first of its codes calls for it,
-   and declassified when the last of them lapses. A date past the ceiling is reported, and isn't
-   moved back to the ceiling, since that would release a file that a code still covers.
-4. **Does the export hold day numbers?** Here dates are read and printed as YYYY-MM-DD. They're
-   whole day numbers everywhere in between, and the table's periods are in days, never years.
-5. **Should overdue files be listed?** The export doesn't say which reviews were done, so only
-   dates in the window are listed. An earlier `--from` shows older ones.
-6. **Can the registry mark the end of its files?** A file that's cut short can still be valid CSV.
-   An export that ends in `A;B` and loses `;B`, or a table whose last period loses a digit, gives an
-   early release with no warning. Requiring a final line break would catch a cut inside a row, but
-   would refuse some whole files. Only a count or a checksum would catch lost rows.
-7. **Is there an earliest day for a release?** Here it's the origin, so a period that's mistyped as
-   too short, or a module that answers too early, breaks no rule. A minimum for each code would
-   catch both.
-8. **Are `FO-1` and `fo-1` one file?** Here they're two, so one can be listed for release while the
-   other is still covered. If they're one, both rows should be rejected as repeats.
-9. **Must the sandbox stop a hostile module from reading an export in the exemption folder?** Python
-   gets the whole folder, as SPEC.md advises, and starts before such an export is refused. Handing
-   it only the table's text would close that, and it would then need no folder at all.
+1. **Is a next review dropped, or a breach, if it's both after declassification and not after the
+   latest review?** That takes a `repeat_days` of 0 or less, on a file that was reviewed after its
+   declassification date. Here it's a breach, so that the mistake in the table is seen. The file's
+   declassification then isn't listed as due or overdue.
 
 ## Rules that must always hold
 1. No file is scheduled for a date before its origin.
@@ -34,16 +13,23 @@ SPEC.md gives no formats and no formula, so these are guesses for the records of
 4. A code that isn't in the registry is rejected with its text and position. It never stands for a
    default, and its file gets no dates.
 5. No file goes missing: one that's due in the window is listed, and so is every one that breaks a
-   rule, with the code that produced the date.
+   rule, with the code that produced the date. With a log, each outstanding date up to `--to` is
+   listed exactly once, unless its file is listed as breaking the rules or rejected.
 6. A leap year never shifts a result.
-7. The Python module can read no registry data but the exemption table's folder. So an export that's
-   in that folder is refused.
+7. The Python module can read no registry data but the exemption table's folder. So an export or a
+   log that's in that folder is refused.
 8. A report's dates and its ceilings come from one version of the table. If the table changes
    between the command's reading and Python's, there's no report.
+9. A log row that doesn't count changes no file's result, nor does the order of the log's rows.
+10. A listed repeat review is after the latest review and no later than declassification, whose date
+    no log can move.
 
 ## Other rules
+- A date past the ceiling is reported, and isn't moved back to the ceiling, since that would release
+  a file that a code still covers.
+- No code has a minimum period, so a declassification may be as early as the origin.
 - A date may fall on the origin or on the ceiling, and a review on the day of declassification.
-- A file that breaks a rule or is rejected is never listed as due, even if one of its dates is fine.
+- A file that breaks a rule or is rejected is never due or overdue, even if one of its dates is fine.
 - Codes are matched exactly, including case. Spaces around the export's ids, origins and codes are
   dropped. An empty code, as in `A;;B` or `A;`, is an unknown one. Positions count from 1.
 - A file is also rejected if it has no id, no codes or a bad origin, or if the module fails on it,
@@ -54,8 +40,8 @@ SPEC.md gives no formats and no formula, so these are guesses for the records of
 - If an id is on several rows, all are rejected, since one might release what another covers.
 - If several codes give the same date, the report names the one that comes first on the file.
 - A negative review or declassification period is computed as written, and then checked.
-- There's no report if either CSV file is malformed or lacks a column, if the table repeats a code
-  or has a bad code, rank or ceiling, or if the module takes over 30 seconds on one file. Loading
+- There's no report if any CSV file is malformed or lacks a column, if the table repeats a code or
+  has a bad code, rank or ceiling, or if the module takes over 30 seconds on one question. Loading
   the table has no time limit.
 - Below the header, rows whose cells are all empty are skipped. Above it, only blank lines are.
 - Two ids are the same if they differ only in invisible characters, in the kind of a space or in how
@@ -63,3 +49,20 @@ SPEC.md gives no formats and no formula, so these are guesses for the records of
 - The report shows an invisible or unprintable character, or an unusual space, by its number, as in
   `LOW<U+200E>`. A letter that only looks like another, such as a Cyrillic A, is printed as it is.
 - A date outside the years 0000 to 9999 is printed as `day N`, where day 0 is 1970-01-01.
+
+With a log:
+- Its ids, dates and actions lose the spaces around them. Ids match as they do in the export.
+- A row isn't used if it has no id, its file isn't in the export, its date is bad, its action is
+  unknown, or its date is before the origin. Only the first of those is given. The origin is only
+  checked if the file has one row in the export, with a valid origin.
+- A row with a problem is listed whatever its date. Any other row after `--to` is silently ignored.
+- A file that's rejected or breaks a rule without the log is listed identically with it.
+- The earliest release counts. A released file is neither due nor overdue, however late that was.
+- A release before the declassification date breaks the rules, under the declassification's code,
+  unless there's a review on or before the day of release.
+- Any review, early or late, settles an unreleased file's first review. The next is the latest
+  review plus the shortest `repeat_days` among its codes, and only that one is listed.
+- A next review that isn't after the latest breaks the rules. One after the declassification date is
+  dropped, however far off it is, and one on that very day stays.
+- A `repeat_days` that's empty or only spaces calls for no repeat. Any other that isn't a whole
+  number rejects a file, but only one whose next review has to be computed.
