@@ -1,3 +1,5 @@
+import ./sheet { MissingColumn }
+
 test "columns are found by name, and spaces around values are dropped" {
   expect parse("\u{feff}codes,title,file,origin\r\n A ; B,Cables, F-1 , 2001-02-03\r\n")
     == [Entry { line: 2, id: "F-1", origin: "2001-02-03", codes: ["A", "B"] }]
