@@ -18,6 +18,9 @@ TABLE_FILE = "codes.csv"
 # The fraction can't be exactly three zeros, since "9.000" often means nine thousand.
 WHOLE_NUMBER = re.compile(r"([+-]?)(?=[0-9.])([0-9]*)(?:\.(?!000$)0+)?")
 
+# What may stand on either side of a number.
+PADDING = " \t"
+
 # A day number, and the exemption code that produced it.
 Deadline = namedtuple("Deadline", "day code")
 Dates = namedtuple("Dates", "review declassification")
@@ -72,12 +75,7 @@ def compute_dates(table, origin, codes):
     It's reviewed when the first code calls for that, and declassified when the last code lapses.
     If several codes give the same day, the one that comes first in `codes` is named.
     """
-    if not codes:
-        raise ValueError("a file needs at least one exemption code")
-
-    for position, code in enumerate(codes, start=1):
-        if code not in table:
-            raise UnknownCode(code, position)
+    _check_codes(table, codes)
 
     def deadlines(column):
         return [Deadline(origin + _period(table[code], column), code) for code in codes]
@@ -86,6 +84,30 @@ def compute_dates(table, origin, codes):
         review=min(deadlines("review_days"), key=lambda deadline: deadline.day),
         declassification=max(deadlines("declassify_days"), key=lambda deadline: deadline.day),
     )
+
+
+def next_review(table, last_review, codes):
+    """Returns the Deadline of the review after the one on day `last_review`.
+
+    That's when the first code calls for a repeat, or None if no code does. If several codes give
+    the same day, the one that comes first in `codes` is named.
+    """
+    _check_codes(table, codes)
+    deadlines = [
+        Deadline(last_review + _period(table[code], "repeat_days"), code)
+        for code in codes
+        if table[code].get("repeat_days", "").strip(PADDING)
+    ]
+    return min(deadlines, key=lambda deadline: deadline.day, default=None)
+
+
+def _check_codes(table, codes):
+    if not codes:
+        raise ValueError("a file needs at least one exemption code")
+
+    for position, code in enumerate(codes, start=1):
+        if code not in table:
+            raise UnknownCode(code, position)
 
 
 def _period(row, column):
@@ -98,7 +120,7 @@ def _period(row, column):
 
 @functools.cache
 def _whole_number(cell):
-    match = WHOLE_NUMBER.fullmatch(cell.strip(" \t"))
+    match = WHOLE_NUMBER.fullmatch(cell.strip(PADDING))
     if not match:
         return None
 

@@ -32,3 +32,11 @@ class Calculator:
     def dates(self, origin, codes):
         dates = declass_dates.compute_dates(self.table, origin, codes)
         return Dates(to_stet(dates.review), to_stet(dates.declassification))
+
+    def next_review(self, last_review, codes):
+        review = declass_dates.next_review(self.table, last_review, codes)
+
+        # A day that's too late for an Int is after any declassification, so it would be dropped.
+        if review is None or review.day >= 2**63:
+            return None
+        return to_stet(review)

@@ -1,7 +1,7 @@
 // Asks python/declass_dates.py for a file's dates. calculator.py answers the port.
 import glue
 import grants
-import ./rules { Dates }
+import ./rules { Dates, Deadline }
 
 // The Python module, with the exemption table that it has loaded.
 pub foreign type Calculator
@@ -20,4 +20,9 @@ pub port Calculators {
     guarded claim if result is :ok(dates) {
       codes.has(dates.review.code) and codes.has(dates.declassification.code)
     }
+
+  // The review that follows the one on `last_review`, or none if no code calls for a repeat.
+  Calculator.next_review(self, last_review: Int, codes: [Text]) readonly within 30s
+    -> ok(Deadline?) | failed(glue.LibraryError)
+    guarded claim if result is :ok(some(review)) { codes.has(review.code) }
 }

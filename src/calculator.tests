@@ -1,6 +1,4 @@
 // These call the real Python module, in its sandbox.
-import ./rules { Deadline }
-
 const table_bytes: [u8] = embed "../testdata/exemptions/codes.csv"
 
 fn open() -> Calculator { Calculator.open(grants.readable("testdata/exemptions")) }
@@ -20,6 +18,16 @@ test "the module rejects an unknown code by itself" {
 test "a day that doesn't fit in an Int fails that call, and names its code" {
   expect open().dates(0, ["HUGE"]) is :failed(error)
     and error.message == "OverflowError: code 'HUGE' gives day 99999999999999999999"
+}
+
+test "the next review comes back with its code, if any code calls for one" {
+  expect open().next_review(1000, ["ONCE", "HIGH", "LOW"])
+    == :ok(Deadline { day: 1007, code: "LOW" })
+  expect open().next_review(1000, ["ONCE"]) == :ok(none)
+}
+
+test "a next review that's too late for an Int is no failure" {
+  expect open().next_review(0, ["RARE"]) == :ok(none)
 }
 
 test "the module gives back the table that it read" {

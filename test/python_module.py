@@ -8,7 +8,7 @@ from pathlib import Path
 sys.dont_write_bytecode = True
 sys.path.insert(0, str(Path(__file__).resolve().parent.parent / "python"))
 
-from declass_dates import UnknownCode, compute_dates, load_table
+from declass_dates import UnknownCode, compute_dates, load_table, next_review
 
 HEADER = "code,review_days,declassify_days\n"
 
@@ -61,6 +61,44 @@ class ComputeDates(unittest.TestCase):
     def test_nine_thousand_days_are_not_read_as_nine(self):
         with self.assertRaisesRegex(ValueError, "declassify_days of code 'A' isn't a whole"):
             compute_dates(table_of(f"{HEADER}A,1,9.000\n"), 0, ["A"])
+
+
+def repeating(**cells):
+    rows = "".join(f"{code},10,100,{cell}\n" for code, cell in cells.items())
+    return table_of(f"code,review_days,declassify_days,repeat_days\n{rows}")
+
+
+class NextReview(unittest.TestCase):
+    def test_the_shortest_repeat_wins_in_any_order(self):
+        table = repeating(A=30, B=7, ONCE="")
+        for codes in (["A", "B"], ["B", "A"], ["ONCE", "A", "B"]):
+            self.assertEqual(next_review(table, 1000, codes), (1007, "B"))
+
+    def test_a_tie_names_the_first_code(self):
+        self.assertEqual(next_review(repeating(A=7, B=" 7.0"), 0, ["B", "A"]), (7, "B"))
+
+    def test_an_empty_cell_or_no_column_calls_for_no_repeat(self):
+        self.assertIsNone(next_review(repeating(A="", B=" \t"), 0, ["A", "B"]))
+        self.assertIsNone(next_review(TABLE, 0, ["A"]))
+
+    def test_a_mistake_in_the_table_is_not_hidden(self):
+        table = repeating(A=7, ZERO=0, BACK=-3)
+        self.assertEqual(next_review(table, 50, ["A", "ZERO"]), (50, "ZERO"))
+        self.assertEqual(next_review(table, 50, ["ZERO", "BACK"]), (47, "BACK"))
+
+    def test_a_bad_repeat_fails_only_the_next_review_of_its_own_files(self):
+        for cell in ("9.000", "1.5", "never", "1_0", "\u00a0"):
+            table = repeating(A=7, BAD=cell)
+            with self.assertRaisesRegex(ValueError, "repeat_days of code 'BAD' isn't a whole"):
+                next_review(table, 0, ["A", "BAD"])
+            self.assertEqual(next_review(table, 0, ["A"]), (7, "A"))
+            self.assertEqual(compute_dates(table, 0, ["BAD"]), ((10, "BAD"), (100, "BAD")))
+
+    def test_a_missing_or_unknown_code_is_not_taken_for_no_repeat(self):
+        with self.assertRaisesRegex(ValueError, "at least one"):
+            next_review(TABLE, 0, [])
+        with self.assertRaisesRegex(UnknownCode, "'Z' at position 2"):
+            next_review(TABLE, 0, ["A", "Z"])
 
 
 class LoadTable(unittest.TestCase):
