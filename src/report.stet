@@ -3,7 +3,7 @@ import unicode
 import ./days
 import ./due { Window }
 import ./export { Entry }
-import ./rules { Breach }
+import ./rules { Breach, LogBreach }
 import ./schedule { File, Finding, Rejection }
 import ./spelling { spell_out }
 
@@ -62,6 +62,11 @@ fn due_section(window: Window, files: [File]) -> Section {
 }
 
 spec fn breach_rows(file: File) -> [List<Text>] {
+  if file.outcome is :in_log_breach(breach) {
+    :unreviewed_release(_, at_fault) = breach
+    return [["{file.entry.line}", file.entry.id, at_fault.code, describe_log_breach(breach).1]]
+  }
+
   :in_breach(finding) = file.outcome else return []
   finding.breaches.map(breach => {
     code = match breach {
@@ -75,17 +80,21 @@ spec fn breach_rows(file: File) -> [List<Text>] {
 }
 
 fn breach_section(files: [File]) -> Section {
-  claim result.file_count == files.count(file => file.outcome is :in_breach(_))
+  claim result.file_count == files.count(file => file.outcome is :in_breach(_) | :in_log_breach(_))
 
   // Each breach has one row, which names the code that produced the date at fault.
   claim result.rows == files.flat_map(file => breach_rows(file))
 
   var section = Section {}
   for file in files {
-    :in_breach(finding) = file.outcome else continue
+    faults: List<(Text, Text)> = match file.outcome {
+      :in_breach(finding) => finding.breaches.map(breach => describe_breach(breach, finding))
+      :in_log_breach(breach) => [describe_log_breach(breach)]
+      else => continue
+    }
+
     section.file_count += 1
-    for breach in finding.breaches {
-      (code, problem) = describe_breach(breach, finding)
+    for (code, problem) in faults {
       section.rows.push(["{file.entry.line}", file.entry.id, code, problem])
     }
   }
@@ -141,6 +150,18 @@ fn describe_breach(breach: Breach, finding: Finding) -> (Text, Text) {
 
   deadline = finding.dates.of(event)
   (deadline.code, "{event.name} on {days.format(deadline.day)} is {fault}")
+}
+
+fn describe_log_breach(breach: LogBreach) -> (Text, Text) {
+  match breach {
+    :unreviewed_release(release, declassification) => {
+      (released, lapses) = (days.format(release), days.format(declassification.day))
+      (
+        declassification.code,
+        "released on {released} with no review, before declassification on {lapses}",
+      )
+    }
+  }
 }
 
 fn describe_rejection(reason: Rejection, entry: Entry) -> Text {

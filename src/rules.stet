@@ -1,4 +1,5 @@
 // The office's rules for a file's two dates.
+import ./days { Day }
 
 pub type Event = review | declassification
 
@@ -14,6 +15,9 @@ pub fn Dates.of(self, event: Event) -> read Deadline {
 }
 
 pub type Breach = before_origin(Event) | past_ceiling(Event) | review_after_declassification
+
+// A rule that a file with good dates breaks once the log is taken into account.
+pub type LogBreach = unreviewed_release(release: Day, declassification: Deadline)
 
 // Returns every rule that the dates break. A date may fall on the origin or on the ceiling.
 pub fn breaches(dates: Dates, origin: Int, ceiling: Int) -> List<Breach> {

@@ -3,12 +3,18 @@ import ./calculator { Calculator, Calculators }
 import ./days { Day }
 import ./exemptions { Exemption, Exemptions, UnknownCode }
 import ./export { Entry }
-import ./rules { Breach, Dates }
+import ./rules { Breach, Dates, LogBreach }
 import ./spelling { as_seen }
 
 pub data File { entry: Entry, outcome: Outcome }
 
-pub type Outcome = scheduled(Dates) | in_breach(Finding) | rejected(List<Rejection>)
+pub type Outcome =
+  | scheduled(Dates)
+  | in_breach(Finding)
+  | rejected(List<Rejection>)
+  // Only a log leads to the rest.
+  | released
+  | in_log_breach(LogBreach)
 
 // Dates that break the rules, with the limits that they were held to.
 pub data Finding {
@@ -97,6 +103,7 @@ spec fn passes_on(outcome: Outcome, answer: Calculators.dates) -> Bool {
     :scheduled(dates) => answer == :ok(dates)
     :in_breach(finding) => answer == :ok(finding.dates)
     :rejected(reasons) => answer is :failed(error) and reasons == [:module_failed(error.message)]
+    :released | :in_log_breach(_) => false
   }
 }
 
