@@ -14,25 +14,27 @@ spec fn place(due: Due) -> Int {
   2 * due.file + if due.event is :review { 0 } else { 1 }
 }
 
-// Returns the scheduled reviews and declassifications in the window, by day. Those on the same day
-// keep the order of the export.
+// Returns the outstanding reviews and declassifications in the window, by day. Those on the same
+// day keep the order of the export.
 pub fn within(window: Window, files: [File]) -> List<Due> {
-  // Every scheduled date in the window is listed.
+  // Every outstanding date in the window is listed.
   claim every at, file in files {
     every event: Event {
-      if file.outcome is :scheduled(dates) and window.first <= dates.of(event).day <= window.last {
-        result.has(Due { file: at, event, day: dates.of(event).day, code: dates.of(event).code })
+      if file.outcome.outstanding(event) is some(deadline)
+          and window.first <= deadline.day <= window.last {
+        result.has(Due { file: at, event, day: deadline.day, code: deadline.code })
       }
     }
   }
 
-  // Nothing else is, so a file that breaks a rule or was rejected is never due.
+  // Nothing else is, so a file that breaks a rule, or was rejected or released, is never due.
   claim every due in result {
     window.first <= due.day <= window.last
       and due.file < files.size
-      and files[due.file].outcome is :scheduled(dates)
-      and dates.of(due.event).day == due.day
-      and dates.of(due.event).code == due.code
+      and files[due.file].outcome is :scheduled(_) | :reviews_done(_)
+      and files[due.file].outcome.outstanding(due.event) is some(deadline)
+      and deadline.day == due.day
+      and deadline.code == due.code
   }
 
   // No file is listed twice for the same event.
@@ -55,9 +57,8 @@ pub fn within(window: Window, files: [File]) -> List<Due> {
       every earlier in 0..later { place(listed[earlier]) < place(listed[later]) }
     }
 
-    :scheduled(dates) = file.outcome else continue
     for event in Event.all {
-      deadline = dates.of(event)
+      deadline = file.outcome.outstanding(event) else continue
       if window.first <= deadline.day <= window.last {
         listed.push(Due { file: at, event, day: deadline.day, code: deadline.code })
       }

@@ -23,3 +23,10 @@ test "the list is by day, and then in the export's order" {
   expect due_from_10_to_20([scheduled(15, 15), scheduled(0, 15), scheduled(12, 30)])
     == [(2, :review), (0, :review), (0, :declassification), (1, :declassification)]
 }
+
+test "only what's outstanding is due" {
+  file = scheduled(12, 15)
+  reviewed = File { ..file, outcome: :reviews_done(Deadline { day: 15, code: "B" }) }
+  expect due_from_10_to_20([File { ..file, outcome: :released }, reviewed])
+    == [(1, :declassification)]
+}

@@ -3,7 +3,7 @@ import unicode
 import ./days
 import ./due { Window }
 import ./export { Entry }
-import ./rules { Breach, LogBreach }
+import ./rules { Breach, Event, LogBreach }
 import ./schedule { File, Finding, Rejection }
 import ./spelling { spell_out }
 
@@ -32,9 +32,10 @@ fn lay_out(title: Str, take columns: List<Text>, take section: Section) -> Text 
 }
 
 spec fn is_due(file: File, window: Window) -> Bool {
-  :scheduled(dates) = file.outcome else return false
-  window.first <= dates.review.day <= window.last
-    or window.first <= dates.declassification.day <= window.last
+  any event: Event {
+    file.outcome.outstanding(event) is some(deadline)
+      and window.first <= deadline.day <= window.last
+  }
 }
 
 fn due_section(window: Window, files: [File]) -> Section {
@@ -63,8 +64,12 @@ fn due_section(window: Window, files: [File]) -> Section {
 
 spec fn breach_rows(file: File) -> [List<Text>] {
   if file.outcome is :in_log_breach(breach) {
-    :unreviewed_release(_, at_fault) = breach
-    return [["{file.entry.line}", file.entry.id, at_fault.code, describe_log_breach(breach).1]]
+    code = match breach {
+      :unreviewed_release(_, declassification) => declassification.code
+      :repeat_too_soon(review, _) => review.code
+    }
+
+    return [["{file.entry.line}", file.entry.id, code, describe_log_breach(breach).1]]
   }
 
   :in_breach(finding) = file.outcome else return []
@@ -141,10 +146,7 @@ fn describe_breach(breach: Breach, finding: Finding) -> (Text, Text) {
       (late, "past the ceiling of {finding.ceiling_code}, {days.format(finding.ceiling)}")
     :review_after_declassification => {
       release = finding.dates.declassification
-      (
-        rules.Event.review,
-        "after declassification under {release.code}, {days.format(release.day)}",
-      )
+      (Event.review, "after declassification under {release.code}, {days.format(release.day)}")
     }
   }
 
@@ -160,6 +162,10 @@ fn describe_log_breach(breach: LogBreach) -> (Text, Text) {
         declassification.code,
         "released on {released} with no review, before declassification on {lapses}",
       )
+    }
+    :repeat_too_soon(review, last_review) => {
+      (next, last) = (days.format(review.day), days.format(last_review))
+      (review.code, "review on {next} isn't after the last review, {last}")
     }
   }
 }

@@ -17,7 +17,9 @@ pub fn Dates.of(self, event: Event) -> read Deadline {
 pub type Breach = before_origin(Event) | past_ceiling(Event) | review_after_declassification
 
 // A rule that a file with good dates breaks once the log is taken into account.
-pub type LogBreach = unreviewed_release(release: Day, declassification: Deadline)
+pub type LogBreach =
+  | unreviewed_release(release: Day, declassification: Deadline)
+  | repeat_too_soon(review: Deadline, last_review: Day)
 
 // Returns every rule that the dates break. A date may fall on the origin or on the ceiling.
 pub fn breaches(dates: Dates, origin: Int, ceiling: Int) -> List<Breach> {

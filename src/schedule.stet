@@ -3,7 +3,7 @@ import ./calculator { Calculator, Calculators }
 import ./days { Day }
 import ./exemptions { Exemption, Exemptions, UnknownCode }
 import ./export { Entry }
-import ./rules { Breach, Dates, LogBreach }
+import ./rules { Breach, Dates, Deadline, Event, LogBreach }
 import ./spelling { as_seen }
 
 pub data File { entry: Entry, outcome: Outcome }
@@ -13,8 +13,18 @@ pub type Outcome =
   | in_breach(Finding)
   | rejected(List<Rejection>)
   // Only a log leads to the rest.
+  | reviews_done(declassification: Deadline)
   | released
   | in_log_breach(LogBreach)
+
+// Returns the date of the event, if the file is waiting for it.
+pub fn Outcome.outstanding(self, event: Event) -> read Deadline? {
+  match self {
+    :scheduled(dates) => dates.of(event)
+    :reviews_done(declassification) => if event is :review { none } else { declassification }
+    :in_breach(_) | :rejected(_) | :released | :in_log_breach(_) => none
+  }
+}
 
 // Dates that break the rules, with the limits that they were held to.
 pub data Finding {
@@ -103,7 +113,7 @@ spec fn passes_on(outcome: Outcome, answer: Calculators.dates) -> Bool {
     :scheduled(dates) => answer == :ok(dates)
     :in_breach(finding) => answer == :ok(finding.dates)
     :rejected(reasons) => answer is :failed(error) and reasons == [:module_failed(error.message)]
-    :released | :in_log_breach(_) => false
+    :reviews_done(_) | :released | :in_log_breach(_) => false
   }
 }
 
