@@ -1,10 +1,12 @@
 // Picks out what's due in a window of days.
-import ./days { Day }
 import ./rules { Event }
 import ./schedule { File }
 
 // Both ends are included.
-pub data Window { first: Day, last: Day }
+pub data Window { first: Int, last: Int }
+
+// All the days before this window.
+pub fn Window.earlier(self) -> Window { Window { first: Int.min_value(), last: @first - 1 } }
 
 // `file` is a position in the list of files.
 pub data Due { file: Size, event: Event, day: Int, code: Text }

@@ -1,4 +1,4 @@
-// declass EXPORT --exemptions FOLDER --from DATE --to DATE
+// declass EXPORT --exemptions FOLDER --from DATE --to DATE [--log LOG]
 import cli
 import grants
 import io
@@ -7,21 +7,29 @@ import time
 import ./calculator { Calculator, Calculators }
 import ./due { Window }
 import ./exemptions { Exemptions }
-import ./export
+import ./export { Entry }
+import ./log { Sifted, Unused }
+import ./progress
 import ./report
-import ./schedule { File }
+import ./schedule { File, Unanswered }
 
 // Lists the files in a registry export that are due for review or declassification, and every file
-// whose dates break the office's rules.
+// whose dates break the office's rules. With a log, it leaves out what's done and adds what's
+// overdue.
 data Options {
   export: cli.File,      // a CSV file with the columns file, origin and codes
   exemptions: cli.File,  // the folder that holds the exemption table, codes.csv
   from: time.Date,       // the first day of the window, as YYYY-MM-DD
   to: time.Date,         // the last day of the window
+  log: cli.File?,        // a CSV file with the columns file, date and action
 }
 
 Options is cli.Cli {
-  export as "EXPORT", exemptions as "--exemptions FOLDER", from as "--from DATE", to as "--to DATE"
+  export as "EXPORT",
+  exemptions as "--exemptions FOLDER",
+  from as "--from DATE",
+  to as "--to DATE",
+  log as "--log LOG"
 }
 
 type Failure { message: Text }
@@ -32,9 +40,48 @@ fn read_table(folder: grants.Readable) -> (Text, Exemptions) {
   (text, known)
 }
 
-fn assess_export(path: Path, folder: grants.Readable) -> List<File> {
+fn read_log(path: Path?, entries: [Entry], last_day: Int) -> Sifted? {
+  log.sift(log.parse(io.read_text(try path)), entries, last_day)
+}
+
+// `unused` is none if there's no log.
+data Assessment { files: List<File>, unused: List<Unused>? }
+
+fn assess_export(
+  path: Path,
+  log_path: Path?,
+  folder: grants.Readable,
+  last_day: Int,
+) -> Assessment {
+  // Without a log, the files are just as they were assessed. With one, they're brought up to date.
+  claim if succeeds and log_path is none {
+    last schedule.assess_all returned files and result.files == files and result.unused is none
+  }
+
+  claim if succeeds and log_path is not none {
+    last progress.update_all returned files
+      and result.files == files
+      and last log.sift returned sifted
+      and result.unused == sifted.unused
+  }
+
+  claim before progress.update_all(files, logged, _) {
+    last schedule.assess_all returned assessed
+      and assessed == files
+      and last log.sift returned sifted
+      and identical(sifted, logged)
+  }
+
+  // Nothing else can go wrong once that's done.
+  claim if log_path is none and schedule.assess_all returned _ { succeeds }
+  claim if progress.update_all returned _ { succeeds }
+
   entries = export.parse(io.read_text(path)) catch e {
     fail Failure { message: "can't read the export: {e}" }
+  }
+
+  logged = read_log(log_path, entries, last_day) catch e {
+    fail Failure { message: "can't read the log: {e}" }
   }
 
   (table_text, known) = read_table(folder) catch e {
@@ -51,9 +98,14 @@ fn assess_export(path: Path, folder: grants.Readable) -> List<File> {
     }
   }
 
-  schedule.assess_all(entries, known, python) catch e {
-    fail Failure { message: "the module gave no answer for the file on line {e.line}" }
-  }
+  files = schedule.assess_all(entries, known, python) catch e { fail no_answer(e) }
+  sifted = logged else return Assessment { files, unused: none }
+  updated = progress.update_all(files, sifted, python) catch e { fail no_answer(e) }
+  Assessment { files: updated, unused: sifted.unused }
+}
+
+fn no_answer(unanswered: Unanswered) -> Failure {
+  Failure { message: "the module gave no answer for the file on line {unanswered.line}" }
 }
 
 // A pipe or a missing folder may have no full path that the limits let us look up.
@@ -61,25 +113,40 @@ fn is_stored_in(path: Path, folder: Path) -> Bool {
   io.stat(path)?.kind == :file and io.exists(folder) and io.is_within(path, folder)
 }
 
+fn refuse_if_exposed(name: Str, path: Path, folder: Path) {
+  is_exposed = is_stored_in(path, folder) catch e {
+    fail Failure { message: "can't tell whether the {name} is in the exemption folder: {e}" }
+  }
+
+  if is_exposed {
+    fail Failure { message: "the {name} is in the exemption folder, which Python can read" }
+  }
+}
+
 fn give_up(message: Str) -> u8 { io.report(2, "declass: {system.unquoted_line(message)}") }
+
+spec fn has_faults(found: Assessment) -> Bool {
+  found.files.any(file => file.outcome is :in_breach(_) | :in_log_breach(_) | :rejected(_))
+    or (found.unused is some(rows) and rows.size > 0)
+}
 
 fn main() -> u8 {
   // Unless it's answering a bad command line or --help, it exits with 2 or prints the whole report
-  // for the chosen window. It then exits with 1 if a file is in breach or rejected, and else
-  // with 0.
+  // for the chosen window. It then exits with 1 if a file is in breach or rejected or a log row
+  // isn't used, and else with 0.
   claim if cli.report never called and result != 2 {
     last cli.read<Options> returned options
-      and last schedule.assess_all returned files
+      and last assess_export returned found
       and io.printed() == report.render(
         Window { first: options.from.day_number(), last: options.to.day_number() },
-        files,
+        found.files,
+        found.unused,
       )
-      and result
-        == if files.any(file => file.outcome is :in_breach(_) | :rejected(_)) { 1 } else { 0 }
+      and result == if has_faults(found) { 1 } else { 0 }
   }
 
   // Once the files are assessed, only lost output makes it exit with 2.
-  claim if schedule.assess_all returned _ and io.write_stdout never failed { result != 2 }
+  claim if assess_export returned _ and io.write_stdout never failed { result != 2 }
 
   // What's assessed is every row that was parsed, against the table that was parsed.
   claim before schedule.assess_all(entries, known, _) {
@@ -87,6 +154,20 @@ fn main() -> u8 {
       and rows == entries
       and last Exemptions.parse returned parsed
       and identical(parsed, known)
+  }
+
+  // The log is used if one was given. All its rows are sifted against the export, up to --to.
+  claim before assess_export(_, log_path, _, _) {
+    last cli.read<Options> returned options and (log_path is none) == (options.log is none)
+  }
+
+  claim before log.sift(rows, entries, last_day) {
+    last log.parse returned logged
+      and logged == rows
+      and last export.parse returned exported
+      and exported == entries
+      and last cli.read<Options> returned options
+      and last_day == options.to.day_number()
   }
 
   // The ceilings come from the same table as the module's dates.
@@ -101,24 +182,31 @@ fn main() -> u8 {
     return cli.report(cli.invalid("declass", "--from is after --to"))
   }
 
-  is_exposed = is_stored_in(options.export.path(), options.exemptions.path()) catch e {
-    return give_up("can't tell whether the export is in the exemption folder: {e}")
-  }
-
-  if is_exposed {
-    return give_up("the export is in the exemption folder, which Python can read")
+  log_path = options.log?.path()
+  {
+    refuse_if_exposed("export", options.export.path(), options.exemptions.path())
+    if log_path is some(path) { refuse_if_exposed("log", path, options.exemptions.path()) }
+  } catch e {
+    return give_up(e.message)
   }
 
   // The sandbox is only this narrow while the compiler can trace the folder to its option, which a
   // `where` on Options would prevent. If it asks for `args` in package.stet, don't add that, since
   // Python could then read the export too.
   folder = grants.readable(options.exemptions.path())
-  files = assess_export(options.export.path(), folder) catch e { return give_up(e.message) }
-
   window = Window { first: options.from.day_number(), last: options.to.day_number() }
-  io.write_stdout(report.render(window, files)) catch e {
+  found = assess_export(options.export.path(), log_path, folder, window.last) catch e {
+    return give_up(e.message)
+  }
+
+  io.write_stdout(report.render(window, found.files, found.unused)) catch e {
     return give_up("the report is incomplete: {e}")
   }
 
-  if files.all(file => file.outcome is :scheduled(_)) { 0 } else { 1 }
+  if found.unused is some(rows) and not rows.is_empty() { return 1 }
+  if found.files.all(file => file.outcome is :scheduled(_) | :reviews_done(_) | :released) {
+    0
+  } else {
+    1
+  }
 }

@@ -180,6 +180,87 @@ test "a window that ends before it begins is refused" with scenarios {
   })
 }
 
+// ## With a log
+
+const logged_2000 = "{year_2000} --log log.csv"
+
+fn write_log(rows: Str) { write_file("log.csv", "file,date,action\n{rows}") }
+
+test "with an empty log, a missed date is overdue, and the exit code is still 0" with scenarios {
+  with_export("F-1,1999-12-21,LOW\nF-2,1999-12-22,LOW\n", () => {
+    write_log("")
+    stdout = """
+      Overdue before 2000-01-01: 1 file
+      Date        For     File  Code
+      1999-12-31  review  F-1   LOW
+
+      Due from 2000-01-01 to 2000-12-31: 2 files
+      Date        For               File  Code
+      2000-01-01  review            F-2   LOW
+      2000-03-30  declassification  F-1   LOW
+      2000-03-31  declassification  F-2   LOW
+
+      Breaking the rules: 0 files
+
+      Rejected: 0 files
+
+      Log rows not used: 0 rows
+
+      """
+    expect run_command(logged_2000) == CommandResult { stdout }
+  })
+}
+
+test "nothing is overdue before the calendar's first day" with scenarios {
+  with_export("F,0000-01-01,LOW\n", () => {
+    write_log("")
+    expect run_command("{inputs} --from 0000-01-01 --to 9999-12-31 --log log.csv").stdout
+      .starts_with(
+        "Overdue before 0000-01-01: 0 files\n\nDue from 0000-01-01 to 9999-12-31: 1 file\n"
+      )
+  })
+}
+
+test "text in the log can't forge a line of the report, or pass for good" with scenarios {
+  with_export("F,2000-01-01,LOW\n", () => {
+    write_log("\"F\nforged\",,\nF,2000-01-02,reviewed\u{200e}\n")
+    stdout = run_command(logged_2000).stdout
+    expect stdout.contains("F<U+000A>forged")
+    expect stdout.contains("unknown action \"reviewed<U+200E>\"")
+  })
+}
+
+test "a log that's missing, malformed or short of a column gives no report" with scenarios {
+  with_export("F,2000-01-01,LOW\n", () => {
+    expect run_command(logged_2000)
+      == refusal("can't read the log: \"log.csv\": no such file or folder")
+
+    write_log("F,2000-01-02\n")
+    expect run_command(logged_2000) == refusal(
+      "can't read the log: a row has a different number of cells than the header, on line 2"
+    )
+
+    write_file("log.csv", "file,date\n")
+    expect run_command(logged_2000) == refusal("can't read the log: there's no column named action")
+  })
+}
+
+test "a log in the exemption folder is refused" with scenarios {
+  with_export("F,2000-01-01,LOW\n", () => {
+    write_file("testdata/exemptions/log.csv", "file,date,action\nF,2000-01-11,reviewed\n")
+    expect run_command("{year_2000} --log testdata/exemptions/log.csv")
+      == refusal("the log is in the exemption folder, which Python can read")
+  })
+}
+
+test "a module that gives no next review in time gives no report" with scenarios {
+  with_export("F-1,2000-01-01,LOW\nF-2,2000-01-01,LOW\n", () => {
+    write_log("F-2,2000-01-11,reviewed\n")
+    Calculators.next_review.answer_next(:timed_out)
+    expect run_command(logged_2000) == refusal("the module gave no answer for the file on line 3")
+  })
+}
+
 // ## A model of the whole command
 
 // These are rows of testdata/exemptions/codes.csv, apart from `unlisted`. The review period of

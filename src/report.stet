@@ -1,27 +1,40 @@
-// Words the report: what's due, which files break the rules, and which were rejected.
+// Words the report: what's due, which files break the rules, and which were rejected. With a log,
+// it also has what's overdue, and the log's rows that weren't used.
 import unicode
 import ./days
 import ./due { Window }
 import ./export { Entry }
+import ./log { Unused }
 import ./rules { Breach, Event, LogBreach }
 import ./schedule { File, Finding, Rejection }
 import ./spelling { spell_out }
 
-// One of the report's three lists. A file may have several rows, but is counted once.
-data Section { file_count: Int = 0, rows: List<List<Text>> = [] }
+// One of the report's lists. A file may have several rows, but is counted once.
+data Section { count: Int = 0, noun: Text = "file", rows: List<List<Text>> = [] }
 
-pub fn render(window: Window, files: [File]) -> Text {
-  due_title = "Due from {days.format(window.first)} to {days.format(window.last)}"
-  [
-    lay_out(due_title, ["Date", "For", "File", "Code"], due_section(window, files)),
+// `unused` is none if there's no log.
+pub fn render(window: Window, files: [File], unused: List<Unused>?) -> Text {
+  (from, to) = (days.format(window.first), days.format(window.last))
+  due_columns: List<Text> = ["Date", "For", "File", "Code"]
+  problem_columns: List<Text> = ["Line", "File", "Problem"]
+  var lists: List<Text> = [
+    lay_out("Due from {from} to {to}", due_columns, due_section(window, files)),
     lay_out("Breaking the rules", ["Line", "File", "Code", "Problem"], breach_section(files)),
-    lay_out("Rejected", ["Line", "File", "Problem"], rejection_section(files)),
-  ].join("\n")
+    lay_out("Rejected", problem_columns, rejection_section(files)),
+  ]
+
+  if unused is some(rows) {
+    overdue = due_section(window.earlier(), files)
+    lists.insert(0, lay_out("Overdue before {from}", due_columns, overdue))
+    lists.push(lay_out("Log rows not used", problem_columns, unused_section(rows)))
+  }
+
+  lists.join("\n")
 }
 
-// Cells are spelled out, so text from the export can't pass for other text or forge a line.
+// Cells are spelled out, so text from an input can't pass for other text or forge a line.
 fn lay_out(title: Str, take columns: List<Text>, take section: Section) -> Text {
-  heading = "{title}: {section.file_count.with_noun("file", "files")}\n"
+  heading = "{title}: {section.count.with_noun(section.noun, "{section.noun}s")}\n"
   if section.rows.is_empty() { return heading }
   for edit row in section.rows {
     for edit cell in row { cell = spell_out(cell) }
@@ -39,7 +52,7 @@ spec fn is_due(file: File, window: Window) -> Bool {
 }
 
 fn due_section(window: Window, files: [File]) -> Section {
-  claim result.file_count == files.count(file => is_due(file, window))
+  claim result.count == files.count(file => is_due(file, window))
 
   // Each item on the due list has a row, with its own file's id.
   claim result.rows == due.within(window, files).map(item => {
@@ -59,7 +72,7 @@ fn due_section(window: Window, files: [File]) -> Section {
 
   prove every at, file in files { listed_files.has(at) == is_due(file, window) }
 
-  Section { file_count: listed_files.size, rows }
+  Section { count: listed_files.size, rows }
 }
 
 spec fn breach_rows(file: File) -> [List<Text>] {
@@ -85,7 +98,7 @@ spec fn breach_rows(file: File) -> [List<Text>] {
 }
 
 fn breach_section(files: [File]) -> Section {
-  claim result.file_count == files.count(file => file.outcome is :in_breach(_) | :in_log_breach(_))
+  claim result.count == files.count(file => file.outcome is :in_breach(_) | :in_log_breach(_))
 
   // Each breach has one row, which names the code that produced the date at fault.
   claim result.rows == files.flat_map(file => breach_rows(file))
@@ -98,7 +111,7 @@ fn breach_section(files: [File]) -> Section {
       else => continue
     }
 
-    section.file_count += 1
+    section.count += 1
     for (code, problem) in faults {
       section.rows.push(["{file.entry.line}", file.entry.id, code, problem])
     }
@@ -117,7 +130,7 @@ spec fn rejection_rows(file: File) -> [List<Text>] {
 }
 
 fn rejection_section(files: [File]) -> Section {
-  claim result.file_count == files.count(file => file.outcome is :rejected(_))
+  claim result.count == files.count(file => file.outcome is :rejected(_))
 
   // Each reason for a rejection has one row.
   claim result.rows == files.flat_map(file => rejection_rows(file))
@@ -125,7 +138,7 @@ fn rejection_section(files: [File]) -> Section {
   var section = Section {}
   for file in files {
     :rejected(reasons) = file.outcome else continue
-    section.file_count += 1
+    section.count += 1
     for reason in reasons {
       section.rows.push([
         "{file.entry.line}",
@@ -136,6 +149,12 @@ fn rejection_section(files: [File]) -> Section {
   }
 
   section
+}
+
+fn unused_section(unused: [Unused]) -> Section {
+  rows: List<List<Text>> =
+    unused.map(item => ["{item.row.line}", item.row.id, describe_unused(item)])
+  Section { count: unused.size, noun: "row", rows }
 }
 
 // Returns the code that produced the date at fault, and what's wrong with that date.
@@ -178,5 +197,15 @@ fn describe_rejection(reason: Rejection, entry: Entry) -> Text {
     :no_codes => "no exemption codes"
     :unknown_code(code) => "unknown code \"{code.text}\" at position {code.position}"
     :module_failed(message) => "the module failed: {message}"
+  }
+}
+
+fn describe_unused(unused: Unused) -> Text {
+  match unused.problem {
+    :no_id => "no file id"
+    :not_in_export => "the file isn't in the export"
+    :bad_date => "date \"{unused.row.date}\" isn't a date written as YYYY-MM-DD"
+    :unknown_action => "unknown action \"{unused.row.action}\""
+    :before_origin(origin) => "date is before the origin, {days.format(origin)}"
   }
 }

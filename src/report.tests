@@ -5,7 +5,7 @@ fn report_on(text: Str) -> Text {
   entry = Entry { line: 2, id: "F{text}", origin: "2000{text}", codes: ["A{text}"] }
   unknown = UnknownCode { text: "A{text}", position: 1 }
   file = File { entry, outcome: :rejected([:bad_origin, :unknown_code(unknown)]) }
-  render(Window { first: 0, last: 0 }, [file])
+  render(Window { first: 0, last: 0 }, [file], none)
 }
 
 test "each character that can't be seen is named, wherever the report has it" {

@@ -8,6 +8,7 @@ from pathlib import Path
 
 HERE = Path.cwd()
 EXPORT = HERE / "export.csv"
+LOG = HERE / "log.csv"
 WINDOW = ["--from", "2000-01-01", "--to", "2000-01-01"]
 
 # This goes after the real module. It fails on the export's file, to get its findings in the report.
@@ -39,9 +40,10 @@ def setUpModule():
     Path("exemptions/link.csv").symlink_to(EXPORT)
     Path("other.csv").write_text("secret")
     EXPORT.write_text("file,origin,codes\nSECRET,2000-01-01,A\n")
+    LOG.write_text("file,date,action\nSECRET,2000-01-01,reviewed\n")
 
 
-def run(action, export=EXPORT):
+def run(action, export=EXPORT, log=None):
     """Runs the copy, with a module that evaluates `action`. The export is also standard input."""
     [module] = Path("copy").rglob("declass_dates.py")
     real = Path(__file__).resolve().parent.parent / "python/declass_dates.py"
@@ -51,14 +53,15 @@ def run(action, export=EXPORT):
     program = Path("copy", Path(os.environ["PROGRAM"]).name)
     with EXPORT.open() as stdin:
         command = [program, export, "--exemptions", "exemptions", *WINDOW]
+        command += ["--log", log] if log else []
         return subprocess.run(command, stdin=stdin, capture_output=True, text=True)
 
 
-def attempt(action, export=EXPORT):
+def attempt(action, export=EXPORT, log=None):
     """Returns what the module got from `action`, or the error that stopped it."""
-    outcome = run(action, export)
+    outcome = run(action, export, log)
     assert (outcome.returncode, outcome.stderr) == (1, ""), outcome
-    return outcome.stdout.split("the module failed: ValueError: ")[1].strip()
+    return outcome.stdout.split("the module failed: ValueError: ")[1].splitlines()[0]
 
 
 def reading(path):
@@ -88,6 +91,24 @@ class Sandbox(unittest.TestCase):
 
     def test_an_export_may_come_from_a_pipe(self):
         script = '"$PROGRAM" <(cat export.csv) --exemptions exemptions "$@"'
+        command = ["bash", "-c", script, "bash", *WINDOW]
+        outcome = subprocess.run(command, capture_output=True, text=True)
+        self.assertEqual((outcome.returncode, outcome.stderr), (0, ""))
+
+    def test_the_log_cannot_be_read(self):
+        self.assertEqual(attempt(reading(LOG), log=LOG), "PermissionError")
+        self.assertEqual(attempt(reading(EXPORT), log=LOG), "PermissionError")
+
+    def test_a_log_in_the_exemption_folder_is_refused(self):
+        shutil.copy(LOG, "exemptions")
+        Path("linked_log.csv").symlink_to("exemptions/log.csv")
+        refusal = "declass: the log is in the exemption folder, which Python can read\n"
+        for log in ("exemptions/log.csv", HERE / "exemptions/log.csv", "linked_log.csv"):
+            outcome = run("None", log=log)
+            self.assertEqual((outcome.returncode, outcome.stdout, outcome.stderr), (2, "", refusal))
+
+    def test_a_log_may_come_from_a_pipe(self):
+        script = '"$PROGRAM" export.csv --exemptions exemptions --log <(cat log.csv) "$@"'
         command = ["bash", "-c", script, "bash", *WINDOW]
         outcome = subprocess.run(command, capture_output=True, text=True)
         self.assertEqual((outcome.returncode, outcome.stderr), (0, ""))
