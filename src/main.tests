@@ -536,16 +536,19 @@ test "a table with no repeat_days, and one unused row" with scenarios {
 // ## A model of the whole command
 
 // These are rows of testdata/exemptions/codes.csv, apart from `unlisted`. The review period of
-// `blank` is empty there.
-table Code | text: Str | rank: Int | review: Int | declassify: Int | ceiling: Int {
-  low      | "LOW"     | 1         | 10          | 100             | 100
-  high     | "HIGH"    | 3         | 20          | 200             | 300
-  tight    | "TIGHT"   | 3         | 20          | 150             | 150
-  long     | "LONG"    | 2         | 30          | 400             | 500
-  late     | "LATE"    | 1         | 90          | 80              | 100
-  back     | "BACK"    | 1         | -1          | 50              | 100
-  blank    | "BLANK"   | 1         | 0           | 50              | 100
-  unlisted | "NEW"     | 0         | 0           | 0               | 0
+// `blank` is empty there, and the repeat of `vague` isn't a number.
+table Code | text: Str | rank: Int | review: Int | declassify: Int | ceiling: Int | repeat: Int? {
+  low      | "LOW"     | 1         | 10          | 100             | 100          | 7
+  high     | "HIGH"    | 3         | 20          | 200             | 300          | 30
+  tight    | "TIGHT"   | 3         | 20          | 150             | 150          | 30
+  long     | "LONG"    | 2         | 30          | 400             | 500          | none
+  late     | "LATE"    | 1         | 90          | 80              | 100          | 7
+  back     | "BACK"    | 1         | -1          | 50              | 100          | 7
+  blank    | "BLANK"   | 1         | 0           | 50              | 100          | 7
+  once     | "ONCE"    | 1         | 10          | 100             | 100          | none
+  stuck    | "STUCK"   | 1         | 10          | 100             | 100          | 0
+  vague    | "VAGUE"   | 1         | 10          | 100             | 100          | none
+  unlisted | "NEW"     | 0         | 0           | 0               | 0            | none
 }
 
 // Days from 1999-12-01, so that periods cross a new year and a leap day.
@@ -563,6 +566,9 @@ fn Sample.id(self, at: Int) -> Text {
 fn Sample.codes(self) -> List<Code> {
   if @flaw == :no_codes { [] } else { [@first_code] + @more_codes.filter_map(code => code) }
 }
+
+// A row of the log. Its date is an offset too, and none stands for one that isn't a date.
+data Logged { id: Text, offset: Int?, action: Text }
 
 // Leaves one space between the words of each line.
 fn squeeze(text: Str) -> Text {
@@ -603,10 +609,66 @@ fn model_reasons(samples: [Sample], at: Int) -> List<Text> {
   reasons
 }
 
-// Each row comes with the position of its file.
-fn model_section(title: Str, columns: Str, rows: [(Int, Text)]) -> Text {
-  file_count = Set.of(rows.map(row => row.0)).size
-  heading = "{title}: {file_count} {if file_count == 1 { "file" } else { "files" }}\n"
+fn model_problem(row: Logged, samples: [Sample]) -> Text? {
+  if row.id == "" { return "no file id" }
+  var named = List<Sample>()
+  for at, sample in samples {
+    if sample.id(at) == row.id { named.push(sample) }
+  }
+
+  if named.is_empty() { return "the file isn't in the export" }
+  offset = row.offset else return "date \"2000-02-30\" isn't a date written as YYYY-MM-DD"
+  if row.action != "reviewed" and row.action != "released" {
+    return "unknown action \"{row.action}\""
+  }
+
+  if named is [only] and only.flaw != :bad_origin and offset < only.origin {
+    return "date is before the origin, {date_at(only.origin)}"
+  }
+
+  none
+}
+
+// An event's name, its date and the code that produced it.
+type Dated = (Text, time.Date, Text)
+
+type Standing = waiting(List<Dated>) | broken(Text) | rejected(Text)
+
+// Returns what the rows that count make of a file whose own dates are good.
+fn model_standing(codes: [Code], review: Dated, lapse: Dated, rows: [Logged]) -> Standing {
+  reviews = rows.filter(row => row.action == "reviewed").filter_map(row => row.offset).sorted()
+  releases = rows.filter(row => row.action == "released").filter_map(row => row.offset).sorted()
+  (_, lapses, lapsing_code) = lapse
+  if releases.first() is some(release) {
+    if date_at(release) < lapses and reviews.all(day => day > release) {
+      fault = "with no review, before declassification on {lapses}"
+      return :broken("{lapsing_code} released on {date_at(release)} {fault}")
+    }
+
+    return :waiting([])
+  }
+
+  latest = reviews.last() else return :waiting([review, lapse])
+  if codes.has(:vague) {
+    return :rejected(
+      "the module failed: ValueError: repeat_days of code 'VAGUE' isn't a whole number"
+    )
+  }
+
+  repeats = codes.filter_map(code => code.repeat.map(period => (period, code)))
+  (period, code) = repeats.sorted_by(repeat => repeat.0).first() else return :waiting([lapse])
+  next = date_at(latest + period)
+  if period <= 0 {
+    return :broken("{code.text} review on {next} isn't after the last review, {date_at(latest)}")
+  }
+
+  if next > lapses { :waiting([lapse]) } else { :waiting([("review", next, code.text), lapse]) }
+}
+
+// Each row comes with the position of the file, or the log's row, that it's about.
+fn model_section(title: Str, columns: Str, rows: [(Int, Text)], noun: Str = "file") -> Text {
+  count = Set.of(rows.map(row => row.0)).size
+  heading = "{title}: {count} {noun}{if count == 1 { "" } else { "s" }}\n"
   if rows.is_empty() {
     heading
   } else {
@@ -615,7 +677,17 @@ fn model_section(title: Str, columns: Str, rows: [(Int, Text)]) -> Text {
 }
 
 // Returns the whole result of the command, with one space between a table's cells.
-fn model_result(samples: [Sample], first: Int, last: Int) -> CommandResult {
+fn model_result(samples: [Sample], logged: List<Logged>?, first: Int, last: Int) -> CommandResult {
+  var unused = List<(Int, Text)>(), counted = List<Logged>()
+  for at, row in (logged else []) {
+    if model_problem(row, samples) is some(problem) {
+      unused.push((at, squeeze("{at + 2} {row.id} {problem}")))
+    } else if row.offset is some(offset) and offset <= last {
+      counted.push(row)
+    }
+  }
+
+  var overdue = List<(Int, Text)>()
   var listed = List<(Int, Text)>(), broken = List<(Int, Text)>(), rejected = List<(Int, Text)>()
   for at, sample in samples {
     codes = sample.codes()
@@ -632,7 +704,10 @@ fn model_result(samples: [Sample], first: Int, last: Int) -> CommandResult {
     release = date_at(sample.origin + longest.declassify)
 
     var faults = List<Text>()
-    events = [("review", review, soonest.text), ("declassification", release, longest.text)]
+    events: List<Dated> = [
+      ("review", review, soonest.text),
+      ("declassification", release, longest.text),
+    ]
     for (event, date, code) in events {
       if date < origin {
         faults.push("{code} {event} on {date} is before the origin, {origin}")
@@ -649,23 +724,39 @@ fn model_result(samples: [Sample], first: Int, last: Int) -> CommandResult {
     }
 
     for fault in faults { broken.push((at, "{at + 2} {file} {fault}")) }
-    for (event, date, code) in events {
-      if faults.is_empty() and date_at(first) <= date <= date_at(last) {
-        listed.push((at, "{date} {event} {file} {code}"))
+    if not faults.is_empty() { continue }
+
+    match model_standing(codes, events[0], events[1], counted.filter(row => row.id == file)) {
+      :broken(fault) => broken.push((at, "{at + 2} {file} {fault}"))
+      :rejected(reason) => rejected.push((at, "{at + 2} {file} {reason}"))
+      :waiting(outstanding) => for (event, date, code) in outstanding {
+        row = (at, "{date} {event} {file} {code}")
+        if date < date_at(first) {
+          overdue.push(row)
+        } else if date <= date_at(last) {
+          listed.push(row)
+        }
       }
     }
   }
 
+  overdue.sort_by(row => copy row.1.first_bytes(10))
   listed.sort_by(row => copy row.1.first_bytes(10))
-  stdout = [
+  sections: List<Text> = [
+    model_section("Overdue before {date_at(first)}", "Date For File Code", overdue),
     model_section("Due from {date_at(first)} to {date_at(last)}", "Date For File Code", listed),
     model_section("Breaking the rules", "Line File Code Problem", broken),
     model_section("Rejected", "Line File Problem", rejected),
-  ].join("\n")
-  CommandResult { exit_code: if broken.is_empty() and rejected.is_empty() { 0 } else { 1 }, stdout }
+    model_section("Log rows not used", "Line File Problem", unused, "row"),
+  ]
+
+  CommandResult {
+    exit_code: if broken.is_empty() and rejected.is_empty() and unused.is_empty() { 0 } else { 1 },
+    stdout: if logged is none { sections[1..4].join("\n") } else { sections.join("\n") },
+  }
 }
 
-fn expect_model_result(samples: [Sample], first: Int, last: Int) {
+fn expect_model_result(samples: [Sample], logged: List<Logged>?, first: Int, last: Int) {
   var rows = ""
   for at, sample in samples {
     origin = if sample.flaw == :bad_origin { "1900-02-29" } else { date_at(sample.origin).text() }
@@ -673,9 +764,22 @@ fn expect_model_result(samples: [Sample], first: Int, last: Int) {
   }
 
   with_export(rows, () => {
-    outcome = run_command("{inputs} --from {date_at(first)} --to {date_at(last)}")
+    var command = "{inputs} --from {date_at(first)} --to {date_at(last)}"
+    if logged is some(log_rows) {
+      write_log(
+        log_rows
+          .map(row => {
+            date = if row.offset is some(offset) { date_at(offset).text() } else { "2000-02-30" }
+            "{row.id},{date},{row.action}\n"
+          })
+          .join("")
+      )
+      command.add(" --log log.csv")
+    }
+
+    outcome = run_command(command)
     expect CommandResult { ..outcome, stdout: squeeze(outcome.stdout) }
-      == model_result(samples, first, last)
+      == model_result(samples, logged, first, last)
   })
 }
 
@@ -684,8 +788,72 @@ test "the report and the exit code match a simple model" (
   first: Offset,
   length: Offset,
 ) with scenarios {
-  expect_model_result(samples, first, first + length)
+  expect_model_result(samples, none, first, first + length)
 
   // Flaws would otherwise leave few files to be dated, and few runs that exit with 0.
-  expect_model_result(samples.map(sample => Sample { ..sample, flaw: none }), first, first + length)
+  flawless = samples.map(sample => Sample { ..sample, flaw: none })
+  expect_model_result(flawless, none, first, first + length)
+}
+
+// Days from a file's origin to a row's date. They're few so that rows often tie, and they include
+// the last days that allow a repeat or need a review, and the days after those.
+const lags = [-1, 0, 5, 93, 94, 99, 100, 120, 121, 149, 150, 170, 171, 199, 200, 201]
+
+type Lag = Int where 0 <= it < 16
+type Slip = no_id | other_id | bad_date | bad_action
+data Deed { lag: Lag, is_release: Bool, slips: [Slip?; 2] }
+
+fn log_of(files: [(Sample, [Deed?; 3])], has_slips: Bool) -> List<Logged> {
+  var rows = List<Logged>()
+  for at, (sample, deeds) in files {
+    for deed in deeds.filter_map(deed => deed) {
+      var row = Logged {
+        id: sample.id(at),
+        offset: sample.origin + lags[deed.lag],
+        action: if deed.is_release { "released" } else { "reviewed" },
+      }
+
+      if has_slips and deed.slips.has(:no_id) { row.id = "" }
+      if has_slips and deed.slips.has(:other_id) { row.id = row.id.lower_ascii() }
+      if has_slips and deed.slips.has(:bad_date) { row.offset = none }
+      if has_slips and deed.slips.has(:bad_action) { row.action = row.action.upper_ascii() }
+      rows.push(row)
+    }
+  }
+
+  rows
+}
+
+test "with a log, the report and the exit code match the model" (
+  files: List<(Sample, [Deed?; 3])>,
+  first: Offset,
+  length: Offset,
+) with scenarios {
+  expect_model_result(files.map(file => file.0), log_of(files, true), first, first + length)
+
+  // Mistakes would otherwise leave few rows that count. These come in the other order.
+  flawless = files.map(file => (Sample { ..file.0, flaw: none }, file.1))
+  logged = log_of(flawless, false).reversed()
+  expect_model_result(flawless.map(file => file.0), logged, first, first + length)
+}
+
+test "every two rows about a file give the model's report" with scenarios {
+  set_time_limit(120s)
+  sample = Sample {
+    origin: 10,
+    first_code: each(Code.low, :once, :stuck, :vague),
+    more_codes: [none, each(none, Code.high)],
+    flaw: none,
+  }
+
+  var deeds = List<Deed>(), files = List<(Sample, [Deed?; 3])>()
+  for lag in 0..lags.size {
+    for is_release in [false, true] { deeds.push(Deed { lag, is_release, slips: [none, none] }) }
+  }
+
+  for deed in deeds {
+    for other in deeds { files.push((sample, [deed, other, none])) }
+  }
+
+  expect_model_result(files.map(file => file.0), log_of(files, false), 110, 210)
 }
