@@ -70,3 +70,14 @@ pub fn within(window: Window, files: [File]) -> List<Due> {
   listed.sort_by(due => due.day)
   listed
 }
+
+// No date up to the window's end drops out of sight. Each is overdue or due, and never both.
+pub proof fn is_overdue_or_due(window: Window, files: [File], at: Size, event: Event) {
+  require at < files.size, window.first > Int.min_value()
+
+  claim if files[at].outcome.outstanding(event) is some(deadline) and deadline.day <= window.last {
+    due = Due { file: at, event, day: deadline.day, code: deadline.code }
+    within(window.earlier(), files).has(due) == (deadline.day < window.first)
+      and within(window, files).has(due) == (deadline.day >= window.first)
+  }
+}

@@ -5,6 +5,7 @@ import io
 import system
 import time
 import ./calculator { Calculator, Calculators }
+import ./days
 import ./due { Window }
 import ./exemptions { Exemptions }
 import ./export { Entry }
@@ -72,6 +73,15 @@ fn assess_export(
       and identical(sifted, logged)
   }
 
+  // A repeat review is never before the origin either.
+  claim if succeeds {
+    every file in result.files {
+      if file.outcome is :scheduled(dates) {
+        days.parse(file.entry.origin) is some(origin) and origin <= dates.review.day
+      }
+    }
+  }
+
   // Nothing else can go wrong once that's done.
   claim if log_path is none and schedule.assess_all returned _ { succeeds }
   claim if progress.update_all returned _ { succeeds }
@@ -100,6 +110,14 @@ fn assess_export(
 
   files = schedule.assess_all(entries, known, python) catch e { fail no_answer(e) }
   sifted = logged else return Assessment { files, unused: none }
+  prove every file in files {
+    if file.outcome is :scheduled(dates) {
+      days.parse(file.entry.origin) is some(origin)
+        and origin <= dates.review.day
+        and (if sifted.history_of(file.entry.id).last_review is some(day) { origin <= day })
+    }
+  }
+
   updated = progress.update_all(files, sifted, python) catch e { fail no_answer(e) }
   Assessment { files: updated, unused: sifted.unused }
 }

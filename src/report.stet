@@ -105,14 +105,16 @@ fn breach_section(files: [File]) -> Section {
 
   var section = Section {}
   for file in files {
-    faults: List<(Text, Text)> = match file.outcome {
-      :in_breach(finding) => finding.breaches.map(breach => describe_breach(breach, finding))
-      :in_log_breach(breach) => [describe_log_breach(breach)]
-      else => continue
+    if file.outcome is :in_log_breach(breach) {
+      section.count += 1
+      (code, problem) = describe_log_breach(breach)
+      section.rows.push(["{file.entry.line}", file.entry.id, code, problem])
     }
 
+    :in_breach(finding) = file.outcome else continue
     section.count += 1
-    for (code, problem) in faults {
+    for breach in finding.breaches {
+      (code, problem) = describe_breach(breach, finding)
       section.rows.push(["{file.entry.line}", file.entry.id, code, problem])
     }
   }
@@ -152,6 +154,12 @@ fn rejection_section(files: [File]) -> Section {
 }
 
 fn unused_section(unused: [Unused]) -> Section {
+  // Each row that isn't used is listed once, in order, with its line and id.
+  claim result.count == unused.size and result.rows.size == unused.size
+  claim every at, item in unused {
+    result.rows[at] == ["{item.row.line}", item.row.id, describe_unused(item)]
+  }
+
   rows: List<List<Text>> =
     unused.map(item => ["{item.row.line}", item.row.id, describe_unused(item)])
   Section { count: unused.size, noun: "row", rows }

@@ -19,6 +19,10 @@ pub type Outcome =
 
 // Returns the date of the event, if the file is waiting for it.
 pub fn Outcome.outstanding(self, event: Event) -> read Deadline? {
+  claim if self is :scheduled(dates) { result == dates.of(event) }
+  claim (result is not none)
+    == (self is :scheduled(_) or (self is :reviews_done(_) and event is :declassification))
+
   match self {
     :scheduled(dates) => dates.of(event)
     :reviews_done(declassification) => if event is :review { none } else { declassification }
