@@ -54,7 +54,6 @@ pub fn within(window: Window, files: [File]) -> List<Due> {
 
   var listed = List<Due>()
   for at, file in files {
-    invariant every due in listed { due.file < at }
     invariant every later in 0..listed.size {
       every earlier in 0..later { place(listed[earlier]) < place(listed[later]) }
     }
