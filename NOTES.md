@@ -29,7 +29,7 @@
   a file that a code still covers.
 - No code has a minimum period, so a declassification may be as early as the origin.
 - A date may fall on the origin or on the ceiling, and a review on the day of declassification.
-- A file that breaks a rule or is rejected is never due or overdue, even if one of its dates is fine.
+- A file that breaks a rule or is rejected is never due or overdue, even if one date is fine.
 - Codes are matched exactly, including case. Spaces around the export's ids, origins and codes are
   dropped. An empty code, as in `A;;B` or `A;`, is an unknown one. Positions count from 1.
 - A file is also rejected if it has no id, no codes or a bad origin, or if the module fails on it,

@@ -2,6 +2,7 @@
 `declass` lists the classified files that are due for review or declassification in a window of
 days. A Python module, python/declass_dates.py, computes each file's dates. The command checks them,
 and separately lists every file whose dates break the office's rules, or that it had to reject.
+Given a log of reviews and releases, it leaves out what's done and also lists what's overdue.
 
 ## Running it
 Building needs Python 3.11 or later and a C compiler. Keep the folder declass.foreign beside the
@@ -30,14 +31,52 @@ The window includes both its ends. The last two lists cover the whole export, wh
 The exit code is 0 if they're empty, 1 if they aren't, and 2 if the report couldn't be made.
 A million files take about 16 seconds and 600 MB.
 
+With `--log example/log.csv` as well, it prints:
+
+    Overdue before 2027-01-01: 1 file
+    Date        For     File    Code
+    2017-01-30  review  FO-101  DIPLO
+
+    Due from 2027-01-01 to 2027-03-31: 2 files
+    Date        For               File    Code
+    2027-01-14  review            CY-033  CRYPTO
+    2027-02-05  declassification  FO-101  DIPLO
+    2027-03-23  declassification  CY-033  CRYPTO
+
+    Breaking the rules: 1 file
+    Line  File    Code    Problem
+    5     CY-054  SOURCE  declassification on 2049-05-19 is past the ceiling of CRYPTO, 2029-05-24
+
+    Rejected: 1 file
+    Line  File    Problem
+    6     FO-318  unknown code "DIPL0" at position 2
+
+    Log rows not used: 1 row
+    Line  File    Problem
+    6     AD-209  the file isn't in the export
+
+The first two lists now have only outstanding dates, and a file may be in both. A released file is
+in neither, but it breaks the rules if it was released early with no review by then. A reviewed file
+has its next review listed, unless that would be after its declassification. A log row that isn't
+used makes the exit code 1, and an overdue file doesn't. Rows dated after `--to` are ignored.
+A million files with two million log rows take about 25 seconds and 750 MB.
+
 ## Inputs
-Both are CSV in UTF-8, with a header row. Other columns are ignored, but no two may share a name.
+All are CSV in UTF-8, with a header row. Other columns are ignored, but no two may share a name.
+
+**An input that's cut short can pass as whole,** since it may still be valid CSV. An export that
+ends in `A;B` and loses `;B`, or a table whose last period loses a digit, gives an early release
+with no warning. Rows lost from the end of the export or the log aren't noticed either. So check
+that each file arrived complete.
 
 The **export** has the columns `file`, `origin` (YYYY-MM-DD) and `codes` (separated by `;`).
 
+The **log** has the columns `file`, `date` (YYYY-MM-DD) and `action` (`reviewed` or `released`). Its
+rows may repeat, and come in any order.
+
 The **exemption table** is codes.csv, in the `--exemptions` folder. Python is sandboxed: it has no
-network, and can read only that folder and the system's libraries. So keep the export elsewhere.
-One that's in that folder, or below it, is refused.
+network, and can read only that folder and the system's libraries. So keep the export and the log
+elsewhere. One that's in that folder, or below it, is refused.
 
 | Column | Meaning |
 |-|-|
@@ -46,14 +85,15 @@ One that's in that folder, or below it, is refused.
 | `review_days` | Days from origin to review. A file gets the earliest of its codes' |
 | `declassify_days` | Days from origin to declassification. A file gets the latest of its codes' |
 | `ceiling_days` | Days from origin to the ceiling. A file gets its most restrictive code's |
+| `repeat_days` | Days from the latest review to the next. A file gets the shortest of its codes'. An empty cell, or no such column, calls for no repeat |
 
-NOTES.md lists the choices that the office should confirm.
+NOTES.md has the finer rules, and a question for the office.
 
 ## What's proved
-These hold whatever Python answers. They start from the export and the table as they were parsed,
-and are about runs that don't crash.
+These hold whatever Python answers. They start from the export, the table and the log as they were
+parsed, and are about runs that don't crash.
 
-For each file:
+For each file, before any log is applied:
 - It ends up scheduled, in breach or rejected, unless the module gives no answer and the run stops.
 - A scheduled file's review is on or after its origin, and on or before its declassification, which
   is on or before the ceiling of its most restrictive code.
@@ -64,39 +104,58 @@ For each file:
 - Any other row gets the dates that the module gave for its origin and codes, unchanged. It's only
   rejected if the module failed on them.
 
-For the report:
-- The due list has every scheduled date in the window once, and no other date. It's in order of day,
-  and then of the export.
-- The other two lists have one row for each breach and each reason for a rejection, with the file's
-  line and id. A breach's row names the code that the module gave for the date at fault.
-- Each list's count is the number of the export's rows in it, so an id on two rows counts twice.
-- Apart from `--help` and a bad command line, it exits with 2 or prints the whole report for the
-  chosen window. It then exits with 1 if any file is in breach or rejected, and otherwise with 0.
+With a log:
+- A row is left unused exactly when it has one of the five problems, and is given with the first.
+- A file's history is the earliest review, latest review and earliest release among its rows that
+  count. No other row changes it, nor does repeating rows or reordering them.
+- A file that was rejected or in breach stays exactly as it was. What becomes of any other follows
+  from its dates, its history and the module's answer about its next review.
+- If one of those is released, it has nothing outstanding. It's in breach exactly when it was
+  released before its declassification date with no review on or before the day of release.
+- If it's unreleased, it keeps its declassification date, unless it ends up in breach or rejected.
+  It keeps its first review until it has been reviewed.
+- A repeat review is the one that the module gave for the latest review and the file's codes. It's
+  after that review, on or after the origin, and no later than declassification. One that isn't
+  after the latest review is a breach, and any other is only dropped if it's after declassification.
 
-The proofs about the lists stop at their cells and counts. The wording of a problem, and laying
-those out under the right headings, are only tested.
+For the report:
+- The due list has every outstanding date in the window once, and no other date. The overdue list
+  has the same of the days before the window, so each such date up to `--to` is in exactly one of
+  them. Both are in order of day, and then of the export.
+- The next two lists have one row for each breach and each reason for a rejection, with the file's
+  line and id. A breach's row names the code that the module gave for the date at fault, or for an
+  early release, the declassification's.
+- Each of those counts is the number of the export's rows in the list, so an id on two rows counts
+  twice. The last list has each unused log row once, in the log's order, and counts those.
+- Apart from `--help` and a bad command line, it exits with 2 or prints the whole report for the
+  chosen window. It then exits with 1 if any file is in breach or rejected or any log row isn't
+  used, and otherwise with 0.
+
+The proofs about the lists stop at their cells and counts. The wording of a problem, and putting
+each list under the right heading, are only tested.
 
 ## What's checked as it runs
 - Each date that Python returns names one of the file's own codes. If it doesn't, the run stops with
   exit code 101 and no report.
 - Python read the same table as the command, by its own account. If the table was replaced in
   between, the run stops with exit code 2. It's proved that no file is assessed without this check.
-- The operating system keeps Python in its sandbox. The export is refused if its path, with links
-  followed, is in the exemption folder. That doesn't notice a copy or a hard link there, or an
-  export among the system's libraries, as under /usr. Python has already started by then, so the
-  refusal points out a mistake, and wouldn't stop a hostile module from reading that export.
+- The operating system keeps Python in its sandbox. The export or the log is refused if its path,
+  with links followed, is in the exemption folder. That doesn't notice a copy or a hard link there,
+  or a file among the system's libraries, as under /usr. Python has already started by then, so the
+  refusal points out a mistake, and wouldn't stop a hostile module from reading that file.
 
 ## What's only tested
 - That Python computes the right dates, and names the right code for each. A release that's too
-  early breaks none of the office's rules, as long as it isn't before the review or the origin.
-- Reading the two CSV files, and that valid ones lead to a report.
+  early breaks none of the office's rules, as long as it isn't before the review or the origin. Nor
+  does a next review that's too late or left out.
+- Reading the CSV files, and that valid ones lead to a report.
 - That Python and the command read the same codes and numbers in the table, and that neither takes
   a number with grouped digits for another (test/table_agreement.py). They differ on `1e+3`, which
   only the command accepts.
 - Which ids count as the same, or as blank. That's tried with each invisible character and accent.
 - Turning dates into day numbers and back, which is compared with a plain count of the days from
   1900 to 2100.
-- That a prying module can't read the export or the files beside it, change the table or use the
-  network (test/sandbox.py).
-- The report's text. All of it but its spacing is compared with a simple model on generated exports,
-  along with the exit code.
+- That a prying module can't read the export, the log or the files beside them, change the table or
+  use the network (test/sandbox.py).
+- The report's text. All of it but its spacing is compared with a simple model on generated exports
+  and logs, along with the exit code.

@@ -1,5 +1,5 @@
-code,rank,review_days,declassify_days,ceiling_days,description
-ADMIN,1,1825,3650,3650,Internal administration
-DIPLO,2,3650,9125,10950,Foreign relations
-CRYPTO,3,3650,10950,10950,Ciphers and keys
-SOURCE,2,7300,18250,27375,Identity of a source
+code,rank,review_days,declassify_days,ceiling_days,repeat_days,description
+ADMIN,1,1825,3650,3650,,Internal administration
+DIPLO,2,3650,9125,10950,1825,Foreign relations
+CRYPTO,3,3650,10950,10950,1095,Ciphers and keys
+SOURCE,2,7300,18250,27375,1825,Identity of a source
