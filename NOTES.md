@@ -1,10 +1,11 @@
 # Notes
 
 ## Open questions
-1. **Is a next review dropped, or a breach, if it's both after declassification and not after the
-   latest review?** That takes a `repeat_days` of 0 or less, on a file that was reviewed after its
-   declassification date. Here it's a breach, so that the mistake in the table is seen. The file's
-   declassification then isn't listed as due or overdue.
+1. **With `--weekdays`, what should happen to a weekend date whose Monday is past the file's
+   ceiling?** The ticket puts every weekend date off, but SPEC.md allows no date past the ceiling
+   (rule 2), and the ticket allows none to be brought forward. Here the date stays on its Saturday
+   or Sunday, with no mark, so reviewers still have to deal with it. That's every weekend
+   declassification whose period equals the ceiling's. Would the office prefer the Friday before?
 
 ## Rules that must always hold
 1. No file is scheduled for a date before its origin.
@@ -23,6 +24,10 @@
 9. A log row that doesn't count changes no file's result, nor does the order of the log's rows.
 10. A listed repeat review is after the latest review and no later than declassification, whose date
     no log can move.
+11. `--weekdays` never brings a date forward, or puts it off by more than two days. Rules 1 to 3, 5
+    and 10 hold of the dates as they're listed, and without the option no date moves.
+12. Given the same inputs and no log, windows that follow one another never list a date twice, or
+    lose one between them.
 
 ## Other rules
 - A date past the ceiling is reported, and isn't moved back to the ceiling, since that would release
@@ -62,7 +67,14 @@ With a log:
   unless there's a review on or before the day of release.
 - Any review, early or late, settles an unreleased file's first review. The next is the latest
   review plus the shortest `repeat_days` among its codes, and only that one is listed.
-- A next review that isn't after the latest breaks the rules. One after the declassification date is
-  dropped, however far off it is, and one on that very day stays.
+- A next review that isn't after the latest breaks the rules, even if it's also after the
+  declassification date. Any other after that date is dropped, however far off it is, and one on
+  that very day stays.
 - A `repeat_days` that's empty or only spaces calls for no repeat. Any other that isn't a whole
   number rejects a file, but only one whose next review has to be computed.
+
+With `--weekdays`:
+- An outstanding date on a Saturday or Sunday is put off to Monday, which may be the ceiling itself.
+  If Monday is past the ceiling, the date doesn't move at all, even from Saturday to Sunday, and the
+  file isn't in breach.
+- Dates are put off last. Breaches, early releases and next reviews all go by the dates before that.
