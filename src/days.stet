@@ -16,11 +16,26 @@ pub fn format(day: Int) -> Text {
   if Day.of(day) is some(known) { time.Date.from_day_number(known).text() } else { "day {day}" }
 }
 
+// Returns how many days it is to Monday from a Saturday or Sunday, and 0 for any other day.
+pub fn until_weekday(day: Int) -> Int {
+  // Day 0 was a Thursday.
+  match day.floor_mod(7) {
+    2 => 2
+    3 => 1
+    else => 0
+  }
+}
+
 expect parse("1970-01-02") == 1 and parse("9999-12-31") == last_day
 expect parse("2023-02-29") is none and parse("2027") is none and parse("") is none
 expect format(-1) == "1969-12-31" and format(last_day + 1) == "day 2932897"
 
 test "a day that's printed reads back the same" (day: Day) { expect parse(format(day)) == day }
+
+test "the weekends are the calendar's, before 1970 and after" (day: Day) {
+  weekday = time.Date.from_day_number(day).weekday()
+  expect until_weekday(day) == if weekday > 5 { 8 - weekday } else { 0 }
+}
 
 // Reading and printing could agree and both be wrong, so this counts the days without `time`.
 test "each date is one day after the one before, through every kind of leap year" {
