@@ -1,4 +1,4 @@
-// declass EXPORT --exemptions FOLDER --from DATE --to DATE [--log LOG]
+// declass EXPORT --exemptions FOLDER --from DATE --to DATE [--log LOG] [--weekdays]
 import cli
 import grants
 import io
@@ -13,6 +13,7 @@ import ./log { Sifted, Unused }
 import ./progress
 import ./report
 import ./schedule { File, Unanswered }
+import ./weekdays
 
 // Lists the files in a registry export that are due for review or declassification, and every file
 // whose dates break the office's rules. With a log, it leaves out what's done and adds what's
@@ -23,6 +24,7 @@ data Options {
   from: time.Date,       // the first day of the window, as YYYY-MM-DD
   to: time.Date,         // the last day of the window
   log: cli.File?,        // a CSV file with the columns file, date and action
+  weekdays: Bool,        // put weekend dates off to Monday, unless that's past the ceiling
 }
 
 Options is cli.Cli {
@@ -53,15 +55,20 @@ fn assess_export(
   log_path: Path?,
   folder: grants.Readable,
   last_day: Int,
+  skips_weekends: Bool,
 ) -> Assessment {
   // Without a log, the files are just as they were assessed. With one, they're brought up to date.
+  // Nothing else changes them, unless their weekend dates are to be put off.
   claim if succeeds and log_path is none {
-    last schedule.assess_all returned files and result.files == files and result.unused is none
+    last schedule.assess_all(_, known, _) returned files
+      and result.files == (if skips_weekends { weekdays.put_off_all(files, known) } else { files })
+      and result.unused is none
   }
 
   claim if succeeds and log_path is not none {
     last progress.update_all returned files
-      and result.files == files
+      and last schedule.assess_all(_, known, _) returned _
+      and result.files == (if skips_weekends { weekdays.put_off_all(files, known) } else { files })
       and last log.sift returned sifted
       and result.unused == sifted.unused
   }
@@ -108,18 +115,21 @@ fn assess_export(
     }
   }
 
-  files = schedule.assess_all(entries, known, python) catch e { fail no_answer(e) }
-  sifted = logged else return Assessment { files, unused: none }
-  prove every file in files {
-    if file.outcome is :scheduled(dates) {
-      days.parse(file.entry.origin) is some(origin)
-        and origin <= dates.review.day
-        and (if sifted.history_of(file.entry.id).last_review is some(day) { origin <= day })
+  var files = schedule.assess_all(entries, known, python) catch e { fail no_answer(e) }
+  if logged is some(sifted) {
+    prove every file in files {
+      if file.outcome is :scheduled(dates) {
+        days.parse(file.entry.origin) is some(origin)
+          and origin <= dates.review.day
+          and (if sifted.history_of(file.entry.id).last_review is some(day) { origin <= day })
+      }
     }
+
+    files = progress.update_all(files, sifted, python) catch e { fail no_answer(e) }
   }
 
-  updated = progress.update_all(files, sifted, python) catch e { fail no_answer(e) }
-  Assessment { files: updated, unused: sifted.unused }
+  if skips_weekends { files = weekdays.put_off_all(files, known) }
+  Assessment { files, unused: logged?.unused }
 }
 
 fn no_answer(unanswered: Unanswered) -> Failure {
@@ -175,7 +185,7 @@ fn main() -> u8 {
   }
 
   // The log is used if one was given. All its rows are sifted against the export, up to --to.
-  claim before assess_export(_, log_path, _, _) {
+  claim before assess_export(_, log_path, _, _, _) {
     last cli.read<Options> returned options and (log_path is none) == (options.log is none)
   }
 
@@ -213,7 +223,13 @@ fn main() -> u8 {
   // Python could then read the export too.
   folder = grants.readable(options.exemptions.path())
   window = Window { first: options.from.day_number(), last: options.to.day_number() }
-  found = assess_export(options.export.path(), log_path, folder, window.last) catch e {
+  found = assess_export(
+    options.export.path(),
+    log_path,
+    folder,
+    window.last,
+    options.weekdays,
+  ) catch e {
     return give_up(e.message)
   }
 
