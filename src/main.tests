@@ -887,6 +887,16 @@ fn model_standing(codes: [Code], review: Dated, lapse: Dated, rows: [Logged]) ->
   if next > lapses { :waiting([lapse]) } else { :waiting([("review", next, code.text), lapse]) }
 }
 
+// Returns the date that's listed with --weekdays.
+fn model_put_off(date: time.Date, ceiling: time.Date) -> time.Date {
+  var open_on = date
+  while open_on.weekday() > 5 {
+    open_on = open_on.plus_days(1) else panic("it's within a few years")
+  }
+
+  if open_on > ceiling { date } else { open_on }
+}
+
 // Each row comes with the position of the file, or the log's row, that it's about.
 fn model_section(title: Str, columns: Str, rows: [(Int, Text)], noun: Str = "file") -> Text {
   count = Set.of(rows.map(row => row.0)).size
@@ -899,7 +909,13 @@ fn model_section(title: Str, columns: Str, rows: [(Int, Text)], noun: Str = "fil
 }
 
 // Returns the whole result of the command, with one space between a table's cells.
-fn model_result(samples: [Sample], logged: List<Logged>?, first: Int, last: Int) -> CommandResult {
+fn model_result(
+  samples: [Sample],
+  logged: List<Logged>?,
+  first: Int,
+  last: Int,
+  skips_weekends: Bool,
+) -> CommandResult {
   var unused = List<(Int, Text)>(), counted = List<Logged>()
   for at, row in (logged else []) {
     if model_problem(row, samples) is some(problem) {
@@ -951,7 +967,8 @@ fn model_result(samples: [Sample], logged: List<Logged>?, first: Int, last: Int)
     match model_standing(codes, events[0], events[1], counted.filter(row => row.id == file)) {
       :broken(fault) => broken.push((at, "{at + 2} {file} {fault}"))
       :rejected(reason) => rejected.push((at, "{at + 2} {file} {reason}"))
-      :waiting(outstanding) => for (event, date, code) in outstanding {
+      :waiting(outstanding) => for (event, computed, code) in outstanding {
+        date = if skips_weekends { model_put_off(computed, ceiling) } else { computed }
         row = (at, "{date} {event} {file} {code}")
         if date < date_at(first) {
           overdue.push(row)
@@ -978,14 +995,19 @@ fn model_result(samples: [Sample], logged: List<Logged>?, first: Int, last: Int)
   }
 }
 
-fn expect_model_result(samples: [Sample], logged: List<Logged>?, first: Int, last: Int) {
+fn export_of(samples: [Sample]) -> Text {
   var rows = ""
   for at, sample in samples {
     origin = if sample.flaw == :bad_origin { "1900-02-29" } else { date_at(sample.origin).text() }
     rows.add("{sample.id(at)},{origin},{sample.codes().map(code => code.text).join(";")}\n")
   }
 
-  with_export(rows, () => {
+  rows
+}
+
+// Runs the command with --weekdays and without.
+fn expect_model_result(samples: [Sample], logged: List<Logged>?, first: Int, last: Int) {
+  with_export(export_of(samples), () => {
     var command = "{inputs} --from {date_at(first)} --to {date_at(last)}"
     if logged is some(log_rows) {
       write_log(
@@ -999,9 +1021,11 @@ fn expect_model_result(samples: [Sample], logged: List<Logged>?, first: Int, las
       command.add(" --log log.csv")
     }
 
-    outcome = run_command(command)
-    expect CommandResult { ..outcome, stdout: squeeze(outcome.stdout) }
-      == model_result(samples, logged, first, last)
+    for skips_weekends in [false, true] {
+      outcome = run_command(if skips_weekends { "{command} --weekdays" } else { command })
+      expect CommandResult { ..outcome, stdout: squeeze(outcome.stdout) }
+        == model_result(samples, logged, first, last, skips_weekends)
+    }
   })
 }
 
@@ -1015,6 +1039,38 @@ test "the report and the exit code match a simple model" (
   // Flaws would otherwise leave few files to be dated, and few runs that exit with 0.
   flawless = samples.map(sample => Sample { ..sample, flaw: none })
   expect_model_result(flawless, none, first, first + length)
+}
+
+fn due_rows(first: Int, last: Int) -> List<Text> {
+  outcome = run_command("{inputs} --from {date_at(first)} --to {date_at(last)} --weekdays")
+  squeeze(outcome.stdout).lines().filter(line => line.starts_with("2000-")).map(line => "{line}")
+}
+
+test "windows that meet on any day of the week list each date once between them" with scenarios {
+  // A week of files of each kind. LOW's declassifications are on their ceilings and LONG's reviews
+  // aren't, and both fall on days 110 to 116.
+  var samples = List<Sample>()
+  for day in 0..7 {
+    samples.push(Sample {
+      origin: 10 + day,
+      first_code: :low,
+      more_codes: [none, none],
+      flaw: none,
+    })
+
+    samples.push(Sample {
+      origin: 80 + day,
+      first_code: :long,
+      more_codes: [none, none],
+      flaw: none,
+    })
+  }
+
+  with_export(export_of(samples), () => {
+    whole = due_rows(100, 130)
+    expect whole.size == samples.size
+    for end in 109..=118 { expect due_rows(100, end) + due_rows(end + 1, 130) == whole }
+  })
 }
 
 // Days from a file's origin to a row's date. They're few so that rows often tie, and they include
