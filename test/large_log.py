@@ -1,13 +1,18 @@
 #!/usr/bin/env python3
-"""Runs the built program on a million files and two million log rows, and checks each row."""
+"""Runs the built program on a million files and two million log rows, and checks each row.
+
+Its one option is --weekdays, which it passes on.
+"""
 import os
 import random
 import subprocess
+import sys
 import time
 from datetime import date
 from functools import cache
 from pathlib import Path
 
+OPTIONS = sys.argv[1:]
 FILE_COUNT = 1_000_000
 OLDEST = date(1985, 1, 1).toordinal()
 FIRST, LAST = date(2027, 1, 1).toordinal(), date(2027, 3, 31).toordinal()
@@ -16,6 +21,12 @@ FIRST, LAST = date(2027, 1, 1).toordinal(), date(2027, 3, 31).toordinal()
 @cache
 def text(day):
     return str(date.fromordinal(day))
+
+
+def listed(day, ceiling):
+    weekday = date.fromordinal(day).weekday()
+    monday = day + 7 - weekday
+    return text(monday if "--weekdays" in OPTIONS and weekday >= 5 and monday <= ceiling else day)
 
 
 Path("exemptions").mkdir()
@@ -41,8 +52,9 @@ with open("export.csv", "w") as export:
         else:
             second = "lost" if number % 10 == 2 else "reviewed"
             logged += [f"{file},{late},reviewed", f"{file},{early},{second}"]
-            outstanding.append(f"{text(origin + 5000)} review {file} TOP")
-            outstanding.append(f"{text(lapse)} declassification {file} TOP")
+            # Each file lapses on its ceiling.
+            outstanding.append(f"{listed(origin + 5000, lapse)} review {file} TOP")
+            outstanding.append(f"{listed(lapse, lapse)} declassification {file} TOP")
 
 random.Random(0).shuffle(logged)
 Path("log.csv").write_text("file,date,action\n" + "\n".join(logged))
@@ -59,7 +71,7 @@ due = [row for row in outstanding if text(FIRST) <= row[:10] <= text(LAST)]
 window = ["--from", text(FIRST), "--to", text(LAST)]
 command = [os.environ["PROGRAM"], "export.csv", "--exemptions", "exemptions", "--log", "log.csv"]
 started = time.monotonic()
-run = subprocess.run(command + window, capture_output=True, text=True)
+run = subprocess.run(command + window + OPTIONS, capture_output=True, text=True)
 print(f"The command took {time.monotonic() - started:.0f} seconds.")
 assert (run.returncode, run.stderr) == (1, ""), (run.returncode, run.stderr)
 
