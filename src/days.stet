@@ -16,6 +16,13 @@ pub fn format(day: Int) -> Text {
   if Day.of(day) is some(known) { time.Date.from_day_number(known).text() } else { "day {day}" }
 }
 
+// From 1 for Monday to 7 for Sunday, for claims. It carries on past the calendar's ends.
+pub spec fn weekday_of(day: Int) -> Int { (day - 4).floor_mod(7) + 1 }
+
+pub proof fn weekdays_are_the_calendars(date: time.Date) {
+  claim weekday_of(date.day_number()) == date.weekday()
+}
+
 // Returns how many days it is to Monday from a Saturday or Sunday, and 0 for any other day.
 pub fn until_weekday(day: Int) -> Int {
   // Day 0 was a Thursday.

@@ -80,3 +80,16 @@ pub proof fn is_overdue_or_due(window: Window, files: [File], at: Size, event: E
       and within(window, files).has(due) == (deadline.day >= window.first)
   }
 }
+
+// Two windows that follow one another list between them just what one long window would, and have
+// no event in common.
+pub proof fn windows_join_up(first: Window, second: Window, files: [File], due: Due) {
+  require first.first <= first.last, second.first == first.last + 1, second.first <= second.last
+
+  claim within(Window { first: first.first, last: second.last }, files).has(due)
+    == (within(first, files).has(due) or within(second, files).has(due))
+
+  claim if within(first, files).has(due) {
+    every other in within(second, files) { other.file != due.file or other.event != due.event }
+  }
+}

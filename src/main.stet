@@ -89,6 +89,12 @@ fn assess_export(
     }
   }
 
+  // Whatever the log and --weekdays do, what can be listed still obeys the office's rules.
+  claim if succeeds {
+    last Exemptions.parse returned known
+      and every file in result.files { schedule.is_safe_to_list(file, known) }
+  }
+
   // Nothing else can go wrong once that's done.
   claim if log_path is none and schedule.assess_all returned _ { succeeds }
   claim if progress.update_all returned _ { succeeds }
@@ -128,6 +134,7 @@ fn assess_export(
     files = progress.update_all(files, sifted, python) catch e { fail no_answer(e) }
   }
 
+  prove every file in files { schedule.is_safe_to_list(file, known) }
   if skips_weekends { files = weekdays.put_off_all(files, known) }
   Assessment { files, unused: logged?.unused }
 }
@@ -196,6 +203,11 @@ fn main() -> u8 {
       and exported == entries
       and last cli.read<Options> returned options
       and last_day == options.to.day_number()
+  }
+
+  // Dates are put off exactly when --weekdays was given.
+  claim before assess_export(_, _, _, _, skips_weekends) {
+    last cli.read<Options> returned options and skips_weekends == options.weekdays
   }
 
   // The ceilings come from the same table as the module's dates.

@@ -55,12 +55,27 @@ pub data Unanswered { line: Int }
 spec fn obeys_rules(entry: Entry, dates: Dates, exemptions: Exemptions) -> Bool {
   origin = days.parse(entry.origin) else return false
   origin <= dates.review.day <= dates.declassification.day
-    and entry.codes.size > 0
-    and every code in entry.codes {
-      exemptions.by_code.get(code) is some(exemption)
-        and (dates.declassification.day <= origin + exemption.ceiling_days
-          or is_outranked(exemption, entry.codes, exemptions))
-    }
+    and is_within_ceiling(entry, dates.declassification.day, exemptions)
+}
+
+pub spec fn is_within_ceiling(entry: Entry, day: Int, exemptions: Exemptions) -> Bool {
+  origin = days.parse(entry.origin) else return false
+  entry.codes.size > 0 and every code in entry.codes {
+    exemptions.by_code.get(code) is some(exemption)
+      and (day <= origin + exemption.ceiling_days
+        or is_outranked(exemption, entry.codes, exemptions))
+  }
+}
+
+// Whether the dates that the file is waiting for, if any, obey the office's rules.
+pub spec fn is_safe_to_list(file: File, exemptions: Exemptions) -> Bool {
+  match file.outcome {
+    :scheduled(dates) => obeys_rules(file.entry, dates, exemptions)
+    :reviews_done(declassification) => days.parse(file.entry.origin) is some(origin)
+      and origin <= declassification.day
+      and is_within_ceiling(file.entry, declassification.day, exemptions)
+    else => true
+  }
 }
 
 spec fn is_outranked(exemption: Exemption, codes: [Text], exemptions: Exemptions) -> Bool {
@@ -157,6 +172,11 @@ pub fn assess_all(entries: [Entry], exemptions: Exemptions, calculator: Calculat
     result.size == entries.size and every at, file in result { file.entry == entries[at] }
   }
 
+  // Each one is scheduled, in breach or rejected.
+  claim if succeeds {
+    every file in result { file.outcome is :scheduled(_) | :in_breach(_) | :rejected(_) }
+  }
+
   // Whatever the module answers, only dates that obey the rules are scheduled.
   claim if succeeds {
     every file in result {
@@ -240,6 +260,7 @@ fn assess(
   exemptions: Exemptions,
   calculator: Calculator,
 ) -> Outcome {
+  claim if succeeds { result is :scheduled(_) | :in_breach(_) | :rejected(_) }
   claim if succeeds { rejects_unknown_codes(entry, result, exemptions) }
   claim if succeeds and result is :scheduled(dates) { obeys_rules(entry, dates, exemptions) }
   claim if succeeds and result is :in_breach(finding) {

@@ -3,16 +3,56 @@
 import ./days
 import ./exemptions { Exemptions }
 import ./export { Entry }
-import ./rules { Deadline }
-import ./schedule { File }
+import ./rules { Deadline, Event }
+import ./schedule { File, is_safe_to_list, is_within_ceiling }
+
+// Whether each weekend date has gone to its Monday, if the ceiling allows, and no other has moved.
+spec fn is_put_off(before: File, after: File, exemptions: Exemptions) -> Bool {
+  every event: Event {
+    if before.outcome.outstanding(event) is some(was) {
+      weekday = days.weekday_of(was.day)
+      monday = was.day + 8 - weekday
+      moves = weekday > 5 and is_within_ceiling(before.entry, monday, exemptions)
+      after.outcome.outstanding(event) is some(now)
+        and now.day == if moves { monday } else { was.day }
+    }
+  }
+}
+
+// Whether it's the same file, waiting for the same events under the same codes, and none is earlier
+// or more than two days later. A file that isn't waiting for any has to be just as it was.
+spec fn is_unharmed(before: File, after: File) -> Bool {
+  if before.outcome is not :scheduled(_) | :reviews_done(_) { return after == before }
+  after.entry == before.entry and every event: Event {
+    match before.outcome.outstanding(event) {
+      none => after.outcome.outstanding(event) is none
+      some(was) => after.outcome.outstanding(event) is some(now)
+        and now.code == was.code
+        and was.day <= now.day <= was.day + 2
+    }
+  }
+}
 
 // `exemptions` is the table that the files were assessed by.
 pub fn put_off_all(take files: List<File>, exemptions: Exemptions) -> List<File> {
+  claim result.size == (old files).size
+  claim every at, file in old files { is_put_off(file, result[at], exemptions) }
+  claim every at, file in old files { is_unharmed(file, result[at]) }
+
+  // No date ends up past its ceiling, and no review after its declassification.
+  claim every at, file in old files {
+    if is_safe_to_list(file, exemptions) { is_safe_to_list(result[at], exemptions) }
+  }
+
   for edit file in files { put_off_file(edit file, exemptions) }
   files
 }
 
 fn put_off_file(edit file: File, exemptions: Exemptions) {
+  claim is_put_off(old file, file, exemptions)
+  claim is_unharmed(old file, file)
+  claim if is_safe_to_list(old file, exemptions) { is_safe_to_list(file, exemptions) }
+
   match edit file.outcome {
     :scheduled(dates) => {
       ceiling = ceiling_of(file.entry, exemptions)
@@ -32,6 +72,8 @@ fn put_off(edit deadline: Deadline, ceiling: Int) {
 }
 
 fn ceiling_of(entry: Entry, exemptions: Exemptions) -> Int {
+  claim every day: Int { is_within_ceiling(entry, day, exemptions) == (day <= result) }
+
   origin = days.parse(entry.origin) else panic("a bad origin was rejected")
   strictest = exemptions.most_restrictive(entry.codes) else panic("bad codes were rejected")
   origin + strictest.ceiling_days
