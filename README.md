@@ -61,6 +61,26 @@ has its next review listed, unless that would be after its declassification. A l
 used makes the exit code 1, and an overdue file doesn't. Rows dated after `--to` are ignored.
 A million files with two million log rows take about 25 seconds and 750 MB.
 
+With `--weekdays`, a review, repeat review or declassification that falls on a Saturday or Sunday is
+put off to the following Monday. Public holidays don't matter. The new date decides whether a row is
+due, overdue or not listed yet, and its place in the list. So a Sunday just before `--from` is due,
+and a Saturday that is `--to` waits for the next window.
+
+**A date stays on its weekend if Monday would be past the file's ceiling,** since the ceiling is
+absolute. With `--from 2029-01-01 --to 2032-12-31 --weekdays`, the example's report begins:
+
+    Due from 2029-01-01 to 2032-12-31: 2 files
+    Date        For               File    Code
+    2029-09-10  review            AD-290  ADMIN
+    2032-01-18  declassification  AD-207  ADMIN
+
+The review was put off from Saturday the 8th. The declassification is on a Sunday, but that's also
+its ceiling.
+
+The window, origins and the log's dates never move, and a next review is counted from the logged
+date. Whether it's dropped, and whether a release was early, go by the dates before they're put off.
+So only the due and overdue lists can change.
+
 ## Inputs
 All are CSV in UTF-8, with a header row. Other columns are ignored, but no two may share a name.
 
@@ -93,7 +113,7 @@ NOTES.md has the finer rules, and a question for the office.
 These hold whatever Python answers. They start from the export, the table and the log as they were
 parsed, and are about runs that don't crash.
 
-For each file, before any log is applied:
+For each file, before any log or `--weekdays` is applied:
 - It ends up scheduled, in breach or rejected, unless the module gives no answer and the run stops.
 - A scheduled file's review is on or after its origin, and on or before its declassification, which
   is on or before the ceiling of its most restrictive code.
@@ -104,7 +124,7 @@ For each file, before any log is applied:
 - Any other row gets the dates that the module gave for its origin and codes, unchanged. It's only
   rejected if the module failed on them.
 
-With a log:
+With a log, before `--weekdays` is applied:
 - A row is left unused exactly when it has one of the five problems, and is given with the first.
 - A file's history is the earliest review, latest review and earliest release among its rows that
   count. No other row changes it, nor does repeating rows or reordering them.
@@ -118,10 +138,20 @@ With a log:
   after that review, on or after the origin, and no later than declassification. One that isn't
   after the latest review is a breach, and any other is only dropped if it's after declassification.
 
-For the report:
+With `--weekdays`:
+- An outstanding date on a Saturday or Sunday goes to the next Monday, exactly when that's on or
+  before the file's ceiling. No other date moves, and none does without the option.
+- No date is brought forward, put off by more than two days, added or lost, and each keeps its code.
+- A file that's rejected, in breach or released stays exactly as it was.
+
+For the report, with or without either option:
+- No outstanding date is before its file's origin or past its ceiling, and no outstanding review is
+  after its declassification.
 - The due list has every outstanding date in the window once, and no other date. The overdue list
   has the same of the days before the window, so each such date up to `--to` is in exactly one of
   them. Both are in order of day, and then of the export.
+- With no log, two windows that follow one another list between them just what one long window
+  would, and nothing twice. That's as long as the module gives the same answers in both runs.
 - The next two lists have one row for each breach and each reason for a rejection, with the file's
   line and id. A breach's row names the code that the module gave for the date at fault, or for an
   early release, the declassification's.
@@ -158,4 +188,4 @@ each list under the right heading, are only tested.
 - That a prying module can't read the export, the log or the files beside them, change the table or
   use the network (test/sandbox.py).
 - The report's text. All of it but its spacing is compared with a simple model on generated exports
-  and logs, along with the exit code.
+  and logs, with `--weekdays` and without, along with the exit code.
