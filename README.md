@@ -111,7 +111,9 @@ NOTES.md has the finer rules, and a question for the office.
 
 ## What's proved
 These hold whatever Python answers. They start from the export, the table and the log as they were
-parsed, and are about runs that don't crash.
+parsed, and are about runs that don't crash. A file is *scheduled* if its dates passed the checks,
+and *in breach* if it's listed as breaking the rules. A date is *outstanding* if its file is neither
+in breach nor rejected, and the log, if any, doesn't show it as done.
 
 For each file, before any log or `--weekdays` is applied:
 - It ends up scheduled, in breach or rejected, unless the module gives no answer and the run stops.
@@ -125,15 +127,17 @@ For each file, before any log or `--weekdays` is applied:
   rejected if the module failed on them.
 
 With a log, before `--weekdays` is applied:
-- A row is left unused exactly when it has one of the five problems, and is given with the first.
+- A log row is reported as not used exactly when it has no id, a file that isn't in the export, a
+  bad date, an unknown action or a date before the file's origin. The first of those is given. Any
+  other row counts, unless it's dated after `--to`.
 - A file's history is the earliest review, latest review and earliest release among its rows that
   count. No other row changes it, nor does repeating rows or reordering them.
 - A file that was rejected or in breach stays exactly as it was. What becomes of any other follows
   from its dates, its history and the module's answer about its next review.
-- If one of those is released, it has nothing outstanding. It's in breach exactly when it was
+- A scheduled file that's released has nothing outstanding. It's in breach exactly when it was
   released before its declassification date with no review on or before the day of release.
-- If it's unreleased, it keeps its declassification date, unless it ends up in breach or rejected.
-  It keeps its first review until it has been reviewed.
+- One that's unreleased keeps its declassification date, unless its next review puts it in breach
+  or gets it rejected. It keeps its first review until it has been reviewed.
 - A repeat review is the one that the module gave for the latest review and the file's codes. It's
   after that review, on or after the origin, and no later than declassification. One that isn't
   after the latest review is a breach, and any other is only dropped if it's after declassification.
@@ -144,25 +148,28 @@ With `--weekdays`:
 - No date is brought forward, put off by more than two days, added or lost, and each keeps its code.
 - A file that's rejected, in breach or released stays exactly as it was.
 
-For the report, with or without either option:
+For the report's lists:
 - No outstanding date is before its file's origin or past its ceiling, and no outstanding review is
   after its declassification.
-- The due list has every outstanding date in the window once, and no other date. The overdue list
-  has the same of the days before the window, so each such date up to `--to` is in exactly one of
-  them. Both are in order of day, and then of the export.
+- The due list has every outstanding date in the window once, and no other date. It's in order of
+  day, and then of the export.
+- With a log, the overdue list has the same for the days before the window, so each outstanding date
+  up to `--to` is in exactly one of the two. Without a log, no date before `--from` is listed.
 - With no log, two windows that follow one another list between them just what one long window
-  would, and nothing twice. That's as long as the module gives the same answers in both runs.
-- The next two lists have one row for each breach and each reason for a rejection, with the file's
-  line and id. A breach's row names the code that the module gave for the date at fault, or for an
-  early release, the declassification's.
-- Each of those counts is the number of the export's rows in the list, so an id on two rows counts
-  twice. The last list has each unused log row once, in the log's order, and counts those.
-- Apart from `--help` and a bad command line, it exits with 2 or prints the whole report for the
-  chosen window. It then exits with 1 if any file is in breach or rejected or any log row isn't
-  used, and otherwise with 0.
+  would, and nothing twice. That takes the same inputs and options in both runs, and the same
+  answers from the module.
+- "Breaking the rules" has one row for each breach, and "Rejected" one for each reason, with the
+  file's line and id. A breach's row names the code that the module gave for the date at fault, or
+  for an early release, the declassification's.
+- "Log rows not used" has each such row once, in the log's order, and counts them. Every other list
+  counts its files by their rows in the export, so an id on two rows counts twice.
+- Apart from `--help` and a bad command line, the command exits with 2 or prints its report to the
+  end. It then exits with 1 if any file is in breach or rejected or any log row isn't used, and
+  otherwise with 0.
 
-The proofs about the lists stop at their cells and counts. The wording of a problem, and putting
-each list under the right heading, are only tested.
+**The proofs stop before the lists are put together as a report.** It's only tested that the due and
+overdue lists are made for the right days, that each list is printed in full under its own heading,
+and that each problem is worded correctly.
 
 ## What's checked as it runs
 - Each date that Python returns names one of the file's own codes. If it doesn't, the run stops with
