@@ -58,3 +58,49 @@ warning.
      while another is still covered.
    - A log row whose year is mistyped as 2072 is ignored, even if it records an early release.
    - An export with a hard link in the exemption folder isn't refused.
+
+## 2027-01-07, a second look at the same code (75ed752)
+**No bug found.** This looked where the review above didn't. Its six cases are still open, and
+four more follow.
+
+### What was tried, on the built program
+- 4,500 runs with a character or two changed in the table, the export or the log. None crashed or
+  gave a wrong declassification date, and each exit code matched the report's counts.
+- The command line in other orders and forms, odd folder names, linked folders and tables, the
+  program through a link, and other locales, time zones and Python settings.
+- A prying module in a copy of the program. It couldn't reach the export by a second
+  `--exemptions`, by a path with `..`, or by a file that the shell had opened for the command.
+- Eight runs at once, one core, input or output that stalls for 35 seconds, and killing the command.
+- A table of 500,000 codes, an export of 16,000 columns, a million rows with one id, and a module
+  that fails on each of 100,000 files. Each took under 5 s. A million files with non-ASCII ids and
+  two million shuffled log rows took 29 s.
+- NULs and no-break spaces in cells, line numbers after cells of several lines, and odd numbers.
+
+These gave no wrong date, and are too unlikely to count: a `repeat_days` of over 4,300 digits
+rejects its file, though NOTES.md drops a next review "however far off it is", and an exemption
+folder whose name has a line break or isn't UTF-8 stops the run with exit code 2.
+
+### For the owner to decide
+The window and table are those above. Each example exits with 0, and gives no warning.
+
+7. **Should text under an empty heading be refused?** If a spreadsheet splits an export at
+   semicolons as well as commas, `A;B` becomes two cells, and the second has no heading. README.md
+   says that other columns are ignored, so B is lost. F1 is listed for declassification on
+   2027-01-29 under A, though B covers it until 2027-01-31. Without the header's last comma, the
+   run stops.
+
+       file,origin,codes,
+       F1,2027-01-01,A,B
+
+8. **Should the table refuse two codes that look the same?** Add the row `A,3,100,9000,9000,` with
+   a no-break or zero-width space after the A, as when a longer period for A is pasted in. It counts
+   as another code, so `F1,2027-01-01,A` is still listed for declassification on 2027-01-29, 24 years
+   before the new row allows. With a plain space there, or none, the run stops.
+9. **Should a bad period be reported when another code hides it?** Add `C,9,10,-50,60,`. A file
+   with C alone would be declassified before its origin, but `F1,2027-01-01,A;C` is listed for
+   2027-01-29 under A, as if its most restrictive code had lapsed. Only the file's two dates are
+   checked, as SPEC.md asks.
+10. **Should ids that differ only in the kind of hyphen, or in the number of spaces, be the same?**
+    This widens the gap in case 6. `FO-1,2027-01-01,A` is listed for 2027-01-29 while `FO-1` with a
+    no-break hyphen (U+2011), which the report prints as it is, has B until 2027-01-31. The same
+    goes for `FO 2` with one space and with two.
