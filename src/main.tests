@@ -755,6 +755,27 @@ test "--help describes --weekdays, which takes no value" with scenarios {
   })
 }
 
+// ## Slips that stop the run
+
+const quarter = "--from 2027-01-01 --to 2027-03-31"
+const one_file = "file,origin,codes\nF1,2027-01-01,A\n"
+
+test "text under an empty heading gives no report" with scenarios {
+  scenarios.run(main, autostart: false, () => {
+    files = "file,origin,codes,\nF0,2027-01-01,A,\nF1,2027-01-01,A,B\n"
+    expect run_example("slips", quarter, files, none)
+      == refusal("can't read the export: line 3 has text in column 4, which has no heading")
+
+    logged = "file,date,action,\nF1,2027-01-03,reviewed,released\n"
+    expect run_example("slips", quarter, one_file, logged)
+      == refusal("can't read the log: line 2 has text in column 4, which has no heading")
+
+    expect run_example("no_heading", quarter, one_file, none) == refusal(
+      "can't read the exemption table: line 2 has text in column 6, which has no heading"
+    )
+  })
+}
+
 // ## A model of the whole command
 
 // These are rows of testdata/exemptions/codes.csv, apart from `unlisted`. The review period of
