@@ -28,6 +28,7 @@
     and 10 hold of the dates as they're listed, and without the option no date moves.
 12. Given the same inputs and no log, windows that follow one another never list a date twice, or
     lose one between them.
+13. No report is made from an input that has text under an empty heading.
 
 ## Other rules
 - A date past the ceiling is reported, and isn't moved back to the ceiling, since that would release
@@ -49,6 +50,8 @@
   has a bad code, rank or ceiling, or if the module takes over 30 seconds on one question. Loading
   the table has no time limit.
 - Below the header, rows whose cells are all empty are skipped. Above it, only blank lines are.
+- When text is looked for under an empty heading, a heading or a cell with nothing visible is empty,
+  even if it has tabs, no-break spaces or zero-width characters.
 - Two ids are the same if they differ only in invisible characters, in the kind of a space or in how
   an accent is encoded. An id with nothing visible is no id. Case counts.
 - The report shows an invisible or unprintable character, or an unusual space, by its number, as in

@@ -2,6 +2,7 @@
 // Python, so that a ceiling never comes from the module that it's used to check.
 import csv
 import ./days { Period }
+import ./sheet
 
 // An export separates a file's codes with this.
 pub const code_separator = ';'
@@ -28,6 +29,8 @@ RepeatedCode is Shown {
 }
 
 pub fn Exemptions.parse(text: Str) -> Exemptions {
+  sheet.check(text)
+
   var by_code = Map<Text, Exemption>()
   for exemption in csv.decode<Exemption>(text, ',') {
     if by_code.has(exemption.code) { fail RepeatedCode { code: exemption.code } }

@@ -12,6 +12,8 @@ pub fn as_seen(text: Str) -> Text {
   unicode.nfc(seen.trim())
 }
 
+pub fn looks_empty(text: Str) -> Bool { text.chars.all(c => c.is_space() or is_invisible(c)) }
+
 // Writes each character that a reader couldn't see or identify as its number, such as <U+200E>.
 pub fn spell_out(text: Str) -> Text {
   var spelled = ""

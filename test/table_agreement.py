@@ -77,7 +77,8 @@ def awkward_table(rng):
     """Returns a valid table with an odd layout, and its rows."""
     codes = ["A", "a", "A B", "A,B", 'A"B', '"', "A\nB", "A\rB", "A\r\nB", "A\u2028B", "A\u00a0"]
     codes += ["\u00e9", "e\u0301", "\ufeffA", "#A", "A\\", "'A'", "code", "1", "01"]
-    notes = ["", " ", "a, b", '""', "\nZ,1,2,3,4\n", "\r", "\0", "\\", "\x0c\x85", "x" * 200_000]
+    blank_notes = ["", " ", "\r", "\0", "\x0c\x85"]
+    notes = blank_notes + ["a, b", '""', "\nZ,1,2,3,4\n", "\\", "x" * 200_000]
     rows = [
         {
             "code": code,
@@ -94,13 +95,16 @@ def awkward_table(rng):
         text = ",".join(quoted(cell) if must else cell for cell, must in zip(cells, must_quote))
         return text + rng.choice(["\n", "\r\n", "\n\n", "\r\n\r\n"])
 
+    def cell_in(row, column):
+        return str(row.get(column, rng.choice(notes if column else blank_notes)))
+
     columns = COLUMNS + rng.sample(["note", "", "", "Code", "review_days "], rng.randrange(4))
     rng.shuffle(columns)
     text = rng.choice(["", "\ufeff"]) + rng.choice(["", "\n"]) + line(columns)
     for row in rows:
         if rng.random() < 0.2:
             text += line([""] * len(columns))
-        text += line([str(row.get(column, rng.choice(notes))) for column in columns])
+        text += line([cell_in(row, column) for column in columns])
 
     return rng.choice([text, text.rstrip("\r\n")]), rows
 
