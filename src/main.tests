@@ -776,6 +776,27 @@ test "text under an empty heading gives no report" with scenarios {
   })
 }
 
+test "rows that ditto marks run together give no report" with scenarios {
+  scenarios.run(main, autostart: false, () => {
+    advice = "has a cell that may hold other rows, so look for a stray quote in column"
+    files = "file,origin,codes,title\nF1,2027-01-01,A,\"\nF2,2027-01-02,B,\"\n"
+    expect run_example("slips", quarter, files, none)
+      == refusal("can't read the export: line 2 {advice} 4")
+
+    logged = """
+      file,by,date,action
+      F1,Desk 1,2027-01-05,reviewed
+      F1,",2027-01-03,released
+      F1,",2027-01-06,reviewed
+      """
+    expect run_example("slips", quarter, one_file, logged)
+      == refusal("can't read the log: line 3 {advice} 2")
+
+    expect run_example("ditto_marks", quarter, one_file, none)
+      == refusal("can't read the exemption table: line 2 {advice} 6")
+  })
+}
+
 // ## A model of the whole command
 
 // These are rows of testdata/exemptions/codes.csv, apart from `unlisted`. The review period of
