@@ -88,3 +88,66 @@ test "a sheet is read in full, unless a cell has text that no heading accounts f
 
   expect layout.input.read(sheet.text()) == expected
 }
+
+type RowCount = Int where 1 <= it <= 4
+
+test "no two stray quotes can run rows together unnoticed" (
+  layout: Layout,
+  row_count: RowCount,
+  place: Place,
+  are_ditto_marks: Bool,
+) {
+  var sound = layout.sound_sheet(row_count)
+  sound.add_column(place, "notes", List<Str>.filled(row_count, "x"))
+  expect layout.input.read(sound.text()) == :rows(ids_of(row_count))
+
+  spots = List.filled_by(4 * sound.rows.size, at => (at / 4, at % 4))
+  for (first_row, first_column) in spots {
+    for (last_row, last_column) in spots.filter(spot => spot.0 > first_row) {
+      var sheet = copy sound
+      edit opening = sheet.rows[first_row][first_column]
+      opening = if are_ditto_marks { "\"" } else { "\"{opening}" }
+      edit closing = sheet.rows[last_row][last_column]
+      closing = if are_ditto_marks { "\"" } else { "{closing}\"" }
+
+      // A header that gains or loses columns in this way may be refused for that instead.
+      reading = layout.input.read(sheet.text())
+      if first_row == 0 and first_column != last_column {
+        expect reading is :refused(_)
+      } else {
+        expect reading == :refused(sheet.line_of(first_row))
+      }
+    }
+  }
+}
+
+type Few = Int where 0 <= it <= 3
+
+table Gap | text: Str {
+  space   | " "
+  lf      | "\n"
+  crlf    | "\r\n"
+  cr      | "\r"
+}
+
+test "a cell is refused exactly when it has a line break and a row's worth of commas" (
+  layout: Layout,
+  place: Place,
+  unused_columns: Few,
+  row: Few,
+  commas_before: Few,
+  gap: Gap,
+  commas_after: Few,
+) {
+  var sheet = layout.sound_sheet(3)
+  sheet.add_column(place, "notes", ["\"two\nlines\"", "", ""])
+  for _ in 0..unused_columns { sheet.add_column(4, "", ["", "", ""]) }
+  sheet.rows[row][place] = "\"{"a,".repeat(commas_before)}b{gap.text}{",c".repeat(commas_after)}\""
+
+  expect layout.input.read(sheet.text())
+    == if gap != :space and commas_before + commas_after >= 3 + unused_columns {
+      :refused(sheet.line_of(row))
+    } else {
+      :rows(ids_of(3))
+    }
+}
