@@ -6,6 +6,15 @@
    (rule 2), and the ticket allows none to be brought forward. Here the date stays on its Saturday
    or Sunday, with no mark, so reviewers still have to deal with it. That's every weekend
    declassification whose period equals the ceiling's. Would the office prefer the Friday before?
+2. **Is it right to refuse one kind of heading that has too few commas?** A stray quote in the
+   header that closes further left, in the last row, can swallow an input's only one or two rows:
+
+       file,date,action,"by
+       F1",2027-01-03,released,Desk 1
+
+   The office asked that such cells be read as before, but that would break rules 5 and 13. So it's
+   refused if there are no rows below, and without those quotes the first line would be a sound
+   header and the last a row of the same width.
 
 ## Rules that must always hold
 1. No file is scheduled for a date before its origin.
@@ -28,7 +37,8 @@
     and 10 hold of the dates as they're listed, and without the option no date moves.
 12. Given the same inputs and no log, windows that follow one another never list a date twice, or
     lose one between them.
-13. No report is made from an input that has text under an empty heading.
+13. No report is made from an input that has text under an empty heading, or whose otherwise sound
+    rows were run together by two stray quotes.
 
 ## Other rules
 - A date past the ceiling is reported, and isn't moved back to the ceiling, since that would release
@@ -52,6 +62,7 @@
 - Below the header, rows whose cells are all empty are skipped. Above it, only blank lines are.
 - When text is looked for under an empty heading, a heading or a cell with nothing visible is empty,
   even if it has tabs, no-break spaces or zero-width characters.
+- When a cell is tested for swallowed rows, LF, CR LF and a lone CR are all line breaks.
 - Two ids are the same if they differ only in invisible characters, in the kind of a space or in how
   an accent is encoded. An id with nothing visible is no id. Case counts.
 - The report shows an invisible or unprintable character, or an unusual space, by its number, as in

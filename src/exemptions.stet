@@ -29,7 +29,7 @@ RepeatedCode is Shown {
 }
 
 pub fn Exemptions.parse(text: Str) -> Exemptions {
-  sheet.check(text)
+  sheet.check<Exemption>(text)
 
   var by_code = Map<Text, Exemption>()
   for exemption in csv.decode<Exemption>(text, ',') {

@@ -151,3 +151,21 @@ test "a cell is refused exactly when it has a line break and a row's worth of co
       :rows(ids_of(3))
     }
 }
+
+test "a header that has swallowed the only rows is refused, wherever its quote closes" {
+  expect Input.log_csv.read("file,date,action,\"by\nF1\",2027-01-03,released,Desk 1\n")
+    == :refused(1)
+  expect Input.export_csv.read("file,origin,codes,\"\nF1,2027-01-01,A,\n\",2027-01-02,B,\"a, b\"\n")
+    == :refused(1)
+}
+
+test "other headings of two lines are read, even with no rows below" {
+  header = each(
+    "file,date,action,\"done\nby\"\n",
+    "file,date,action,\"desk, room,\nfloor\"\n",
+    "file,date,\"done\nby\",action,note\n",
+  )
+  expect Input.log_csv.read(header) == :rows([])
+  expect Input.log_csv.read("file,date,action,\"done\nby\",a,b,c\nF1,2027-01-03,released,,,,\n")
+    == :rows(["F1"])
+}
