@@ -797,6 +797,17 @@ test "rows that ditto marks run together give no report" with scenarios {
   })
 }
 
+test "a misspelled repeat_days gives no report, with a log or without" with scenarios {
+  scenarios.run(main, autostart: false, () => {
+    expected = refusal(
+      "can't read the exemption table: the heading \"Repeat_days\" has to be exactly repeat_days"
+    )
+    logged = "file,date,action\nF1,2027-01-03,reviewed\n"
+    expect run_example("misspelled_repeat", quarter, one_file, logged) == expected
+    expect run_example("misspelled_repeat", quarter, one_file, none) == expected
+  })
+}
+
 // ## A model of the whole command
 
 // These are rows of testdata/exemptions/codes.csv, apart from `unlisted`. The review period of
