@@ -36,3 +36,48 @@ test "a table with a bad code, rank or ceiling is refused" {
 test "a table with no ceilings is refused" {
   expect Exemptions.parse("code,rank\nA,1\n") fails csv.RecordError { column: "ceiling_days", .. }
 }
+
+// Why the table is refused, if it is.
+fn complaint(text: Str) -> Text? {
+  _ = Exemptions.parse(text) catch e { return "{e}" }
+  none
+}
+
+// What may come between a heading's letters, and how a message shows it.
+table Mark   | text: Str  | shown: Str {
+  nothing    | ""         | ""
+  underscore | "_"        | "_"
+  space      | " "        | " "
+  dash       | "\u{2013}" | "\u{2013}"
+  digit      | "2"        | "2"
+  line_break | "\n"       | "<U+000A>"
+  no_break   | "\u{a0}"   | "<U+00A0>"
+  zero_width | "\u{200b}" | "<U+200B>"
+  filler     | "\u{3164}" | "<U+3164>"
+}
+
+test "no spelling of repeat_days passes for another column" (
+  letters: [(Bool, Mark); 10],
+  start: Mark,
+  is_beside_correct: Bool,
+) {
+  var heading = "{start.text}", shown = "{start.shown}"
+  for at, (is_capital, mark) in letters {
+    letter = (if is_capital { "REPEATDAYS" } else { "repeatdays" })[at..at + 1]
+    heading.add("{letter}{mark.text}")
+    shown.add("{letter}{mark.shown}")
+  }
+
+  other = if is_beside_correct and heading != "repeat_days" { "repeat_days" } else { "note" }
+  found = complaint("code,{other},\"{heading}\",rank,ceiling_days\nA,5,5,1,60\n")
+  if heading == "repeat_days" {
+    expect found is none
+  } else {
+    expect found is some(message) and message.contains("\"{shown}\"")
+  }
+}
+
+test "a heading with other letters than repeat_days is just another column" {
+  heading = each("repeat", "repeat_day", "days_repeat", "old_repeat_days", "repeat_days_é", "_")
+  expect complaint("code,rank,ceiling_days,{heading}\nA,1,60,5\n") is none
+}
