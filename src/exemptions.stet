@@ -1,8 +1,10 @@
 // The registry's exemption table, as far as the checks need it. It's read here as well as in
 // Python, so that a ceiling never comes from the module that it's used to check.
 import csv
+import unicode
 import ./days { Period }
 import ./sheet
+import ./spelling { as_seen, spell_out }
 
 // An export separates a file's codes with this.
 pub const code_separator = ';'
@@ -28,8 +30,29 @@ RepeatedCode is Shown {
   fn text(self) -> LogLine { "code {@code} is listed twice" }
 }
 
+pub data MisspelledRepeat { heading: Text }
+
+MisspelledRepeat is Shown {
+  fn text(self) -> Text {
+    "the heading \"{spell_out(@heading)}\" has to be exactly repeat_days"
+  }
+}
+
+// That column is optional, so Python would take a near miss for a table with no repeats.
+fn misspells_repeat_days(heading: Str) -> Bool {
+  var letters = ""
+  for c in as_seen(heading).chars {
+    if unicode.is_letter(c) { letters.push_char(c) }
+  }
+
+  heading != "repeat_days" and unicode.equals_no_case(letters, "repeatdays")
+}
+
 pub fn Exemptions.parse(text: Str) -> Exemptions {
-  sheet.check<Exemption>(text)
+  headings = sheet.check<Exemption>(text)
+  if headings.first_where(heading => misspells_repeat_days(heading)) is some(heading) {
+    fail MisspelledRepeat { heading }
+  }
 
   var by_code = Map<Text, Exemption>()
   for exemption in csv.decode<Exemption>(text, ',') {

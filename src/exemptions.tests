@@ -68,16 +68,21 @@ test "no spelling of repeat_days passes for another column" (
     shown.add("{letter}{mark.shown}")
   }
 
-  other = if is_beside_correct and heading != "repeat_days" { "repeat_days" } else { "note" }
+  if heading == "repeat_days" { return }
+  other = if is_beside_correct { "repeat_days" } else { "note" }
   found = complaint("code,{other},\"{heading}\",rank,ceiling_days\nA,5,5,1,60\n")
-  if heading == "repeat_days" {
-    expect found is none
-  } else {
-    expect found is some(message) and message.contains("\"{shown}\"")
-  }
+  expect found is some(message) and message.contains("\"{shown}\"")
 }
 
-test "a heading with other letters than repeat_days is just another column" {
-  heading = each("repeat", "repeat_day", "days_repeat", "old_repeat_days", "repeat_days_é", "_")
+test "repeat_days itself is accepted, and so is a heading with other letters" {
+  heading = each(
+    "repeat_days",
+    "repeat",
+    "repeat_day",
+    "days_repeat",
+    "old_repeat_days",
+    "repeat_days_é",
+    "_",
+  )
   expect complaint("code,rank,ceiling_days,{heading}\nA,1,60,5\n") is none
 }

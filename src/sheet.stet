@@ -21,11 +21,13 @@ pub fn read_rows<Row: csv.Csv + Owned, T: Owned>(text: Str, convert: fn(Int, Row
   converted
 }
 
-// Refuses the same slips as `read_rows`, for a sheet that's decoded in another way.
-pub fn check<Row: csv.Csv>(text: Str) {
+// Refuses the same slips as `read_rows`, for a sheet that's decoded in another way. Returns its
+// headings.
+pub fn check<Row: csv.Csv>(text: Str) -> List<Text> {
   var rows = csv.named_reader(text, ',')
   check_header(rows, csv.column_names<Row>())
   while rows.next() { check_row(rows) }
+  rows.names
 }
 
 // Refuses a header that has swallowed rows. `rows` hasn't read any yet.

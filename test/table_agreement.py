@@ -154,6 +154,12 @@ class Agreement(unittest.TestCase):
                 expected = [row[column] for row in rows]
                 self.assertEqual(days_in(pattern, outcome.stdout), expected, f"seed {seed}")
 
+    def test_a_heading_that_the_module_would_miss_gives_no_report(self):
+        for heading in ("Repeat Days", " repeat_days", "repeat_days\t"):
+            outcome = run(plain_csv([COLUMNS + [heading], ["A", 1, 1, 2, 3, 1]]), ["A"])
+            self.assertEqual((outcome.returncode, outcome.stdout), (2, ""), heading)
+            self.assertIn("has to be exactly repeat_days", outcome.stderr)
+
     def test_a_table_that_only_the_module_refuses_gives_no_report(self):
         outcome = run("code,rank,ceiling_days\nA,1,5\n", ["A"])
         self.assertEqual((outcome.returncode, outcome.stdout), (2, ""))
