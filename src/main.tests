@@ -808,6 +808,43 @@ test "a misspelled repeat_days gives no report, with a log or without" with scen
   })
 }
 
+test "a second log, table or date gives no report, in any form" with scenarios {
+  (option, value, other) = each(
+    ("--log", "log.csv", "empty.csv"),
+    ("--exemptions", "testdata/slips", "testdata/repeats"),
+    ("--from", "2027-01-01", "2027-02-01"),
+    ("--to", "2027-03-31", "2027-01-02"),
+  )
+
+  scenarios.run(main, autostart: false, () => {
+    for (name, contents) in tables { write_file("testdata/{name}", contents) }
+    write_file("export.csv", one_file)
+    write_log("F1,2027-01-03,released\n")
+    write_file("empty.csv", "file,date,action\n")
+
+    spaced = "export.csv --exemptions testdata/slips {quarter} --log log.csv"
+    for once in ["{spaced}", spaced.replace("{option} ", "{option}=")] {
+      expect run_command(once).stdout.contains("released on 2027-01-03 with no review")
+      for again in ["{option} {other}", "{option}={other}", "{option} {value}"] {
+        for command in ["{once} {again}", "{again} {once}"] {
+          outcome = run_command(command)
+          expect outcome.exit_code == 2 and outcome.stdout == ""
+          expect outcome.stderr.contains("{option} was given twice")
+        }
+      }
+    }
+  })
+}
+
+test "--weekdays may be repeated" with scenarios {
+  scenarios.run(main, autostart: false, () => {
+    files = "file,origin,codes\nF1,2027-01-02,A\n"
+    once = run_example("slips", "{quarter} --weekdays", files, none)
+    expect once.exit_code == 0 and once.stdout.contains("2027-02-01  declassification")
+    expect run_example("slips", "--weekdays {quarter} --weekdays", files, none) == once
+  })
+}
+
 // ## A model of the whole command
 
 // These are rows of testdata/exemptions/codes.csv, apart from `unlisted`. The review period of
