@@ -39,6 +39,7 @@
     lose one between them.
 13. No report is made from an input that has text under an empty heading, or whose otherwise sound
     rows were run together by two stray quotes.
+14. A report never ignores a log, table or date that the command line names.
 
 ## Other rules
 - A date past the ceiling is reported, and isn't moved back to the ceiling, since that would release

@@ -217,7 +217,7 @@ fn main() -> u8 {
       and last Calculators.table_text returned text
   }
 
-  options = cli.read<Options>("declass") catch e { return cli.report(e) }
+  options = cli.read<Options>("declass", reject_repeats: true) catch e { return cli.report(e) }
   if options.from > options.to {
     return cli.report(cli.invalid("declass", "--from is after --to"))
   }
