@@ -845,6 +845,14 @@ test "--weekdays may be repeated" with scenarios {
   })
 }
 
+test "a code that's in the table twice, unseen, gives no report" with scenarios {
+  scenarios.run(main, autostart: false, () => {
+    expect run_example("pasted_code", quarter, one_file, none) == refusal(
+      "can't read the exemption table: code \"A\" is listed twice, the second time as \"A<U+00A0>\""
+    )
+  })
+}
+
 // ## A model of the whole command
 
 // These are rows of testdata/exemptions/codes.csv, apart from `unlisted`. The review period of
