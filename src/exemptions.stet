@@ -24,6 +24,11 @@ Exemption is csv.Csv
 pub type Exemptions { pub readonly by_code: Map<Text, Exemption> }
   claim every code, exemption in @by_code { exemption.code == code }
 
+  // No two codes would count as the same if they were ids.
+  claim every code, _ in @by_code {
+    every other, _ in @by_code { code == other or as_seen(code) != as_seen(other) }
+  }
+
 pub data RepeatedCode { code: Text }
 
 RepeatedCode is Shown {
