@@ -29,10 +29,15 @@ pub type Exemptions { pub readonly by_code: Map<Text, Exemption> }
     every other, _ in @by_code { code == other or as_seen(code) != as_seen(other) }
   }
 
-pub data RepeatedCode { code: Text }
+// `again` is the code as its second row has it.
+pub data RepeatedCode { code: Text, again: Text }
 
 RepeatedCode is Shown {
-  fn text(self) -> LogLine { "code {@code} is listed twice" }
+  fn text(self) -> LogLine {
+    (code, again) = (spell_out(@code), spell_out(@again))
+    if @code == @again { return "code {code} is listed twice" }
+    "code {quoted_line(code)} is listed twice, the second time as {quoted_line(again)}"
+  }
 }
 
 pub data MisspelledRepeat { heading: Text }
@@ -59,9 +64,13 @@ pub fn Exemptions.parse(text: Str) -> Exemptions {
     fail MisspelledRepeat { heading }
   }
 
-  var by_code = Map<Text, Exemption>()
+  var by_code = Map<Text, Exemption>(), codes_by_look = Map<Text, Text>()
   for exemption in csv.decode<Exemption>(text, ',') {
-    if by_code.has(exemption.code) { fail RepeatedCode { code: exemption.code } }
+    invariant every code, _ in by_code { codes_by_look.get(as_seen(code)) == code }
+
+    look = as_seen(exemption.code)
+    if codes_by_look.get(look) is some(code) { fail RepeatedCode { code, again: exemption.code } }
+    codes_by_look[look] = exemption.code
     by_code[exemption.code] = exemption
   }
 

@@ -25,7 +25,27 @@ test "each unknown code is found, with its position" {
 }
 
 test "a table that lists a code twice is refused" {
-  expect Exemptions.parse("{header}A,1,5\nA,2,9\n") fails RepeatedCode { code: "A" }
+  expect Exemptions.parse("{header}A,1,5\nA,2,9\n") fails RepeatedCode { code: "A", again: "A" }
+}
+
+test "codes that look the same are refused in either order, with what's unseen spelled out" {
+  (one, other, shown) = each(
+    ("A", "A\u{a0}", "A<U+00A0>"),
+    ("A", "\u{200b}A", "<U+200B>A"),
+    ("A B", "A\u{2009}B", "A<U+2009>B"),
+    ("A\u{200e}", "A\u{200e}", "A<U+200E>"),
+    ("\u{e9}", "e\u{301}", "e\u{301}"),
+  )
+  (first, second) = each((one, other), (other, one))
+  expect complaint("{header}{first},1,5\nZ,1,5\n{second},2,9\n") is some(message)
+    and message.contains("twice")
+    and message.contains(shown)
+}
+
+test "case still counts in the table, and a file's codes are still matched exactly" {
+  known = Exemptions.parse("{header}A,1,5\na,1,5\nB\u{a0},1,5\n")
+  expect known.unknown_codes(["A", "a", "A\u{200b}", "B\u{a0}", "B"]).map(code => code.position)
+    == [3, 5]
 }
 
 test "a table with a bad code, rank or ceiling is refused" {

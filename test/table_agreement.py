@@ -18,6 +18,13 @@ from pathlib import Path
 COLUMNS = ["code", "rank", "review_days", "declassify_days", "ceiling_days"]
 ORIGIN = date(2000, 1, 1)
 
+# A table may have only one code from each of these.
+LOOK_ALIKES = [
+    ["A", "A\u00a0", "\ufeffA"],
+    ["A B", "A\nB", "A\rB", "A\u2028B"],
+    ["\u00e9", "e\u0301"],
+]
+
 
 def quoted(cell):
     return '"' + cell.replace('"', '""') + '"'
@@ -75,8 +82,8 @@ def periods_in(cells):
 
 def awkward_table(rng):
     """Returns a valid table with an odd layout, and its rows."""
-    codes = ["A", "a", "A B", "A,B", 'A"B', '"', "A\nB", "A\rB", "A\r\nB", "A\u2028B", "A\u00a0"]
-    codes += ["\u00e9", "e\u0301", "\ufeffA", "#A", "A\\", "'A'", "code", "1", "01"]
+    codes = ["a", "A,B", 'A"B', '"', "A\r\nB", "#A", "A\\", "'A'", "code", "1", "01"]
+    codes += map(rng.choice, LOOK_ALIKES)
     blank_notes = ["", " ", "\r", "\0", "\x0c\x85"]
     notes = blank_notes + ["a, b", '""', "\nZ,1,2,3,4\n", "\\", "x" * 200_000]
     rows = [
@@ -159,6 +166,12 @@ class Agreement(unittest.TestCase):
             outcome = run(plain_csv([COLUMNS + [heading], ["A", 1, 1, 2, 3, 1]]), ["A"])
             self.assertEqual((outcome.returncode, outcome.stdout), (2, ""), heading)
             self.assertIn("has to be exactly repeat_days", outcome.stderr)
+
+    def test_two_codes_that_look_the_same_give_no_report(self):
+        for codes in itertools.chain(*(itertools.combinations(same, 2) for same in LOOK_ALIKES)):
+            outcome = run(plain_csv([COLUMNS] + [[code, 1, 1, 2, 3] for code in codes]), codes)
+            self.assertEqual((outcome.returncode, outcome.stdout), (2, ""), codes)
+            self.assertIn("is listed twice", outcome.stderr)
 
     def test_a_table_that_only_the_module_refuses_gives_no_report(self):
         outcome = run("code,rank,ceiling_days\nA,1,5\n", ["A"])
