@@ -853,6 +853,42 @@ test "a code that's in the table twice, unseen, gives no report" with scenarios 
   })
 }
 
+test "what only comes near a slip is reported as usual" with scenarios {
+  files = """
+    file,origin,codes,title,,
+    F1,2027-01-01,A,"Cables, maps, notes,
+    letters, photographs",,
+    F2,2027-01-01,B,"a, b, c, d, e, f, g", ,
+    F3,2027-01-01,a,,,
+    F4,2027-01-01,A\u{200b},,,
+    """
+  logged = "file,date,action,\nF1,2027-01-03,reviewed,\n"
+  stdout = """
+    Overdue before 2027-01-01: 0 files
+
+    Due from 2027-01-01 to 2027-03-31: 3 files
+    Date        For               File  Code
+    2027-01-01  review            F2    B
+    2027-01-12  review            F3    a
+    2027-01-28  declassification  F3    a
+    2027-01-29  declassification  F1    A
+    2027-01-31  declassification  F2    B
+
+    Breaking the rules: 0 files
+
+    Rejected: 1 file
+    Line  File  Problem
+    6     F4    unknown code "A<U+200B>" at position 1
+
+    Log rows not used: 0 rows
+
+    """
+  scenarios.run(main, autostart: false, () => {
+    expect run_example("near_slips", "{quarter} --weekdays --weekdays", files, logged)
+      == CommandResult { exit_code: 1, stdout }
+  })
+}
+
 // ## A model of the whole command
 
 // These are rows of testdata/exemptions/codes.csv, apart from `unlisted`. The review period of
