@@ -1,12 +1,7 @@
 # Notes
 
 ## Open questions
-1. **With `--weekdays`, what should happen to a weekend date whose Monday is past the file's
-   ceiling?** The ticket puts every weekend date off, but SPEC.md allows no date past the ceiling
-   (rule 2), and the ticket allows none to be brought forward. Here the date stays on its Saturday
-   or Sunday, with no mark, so reviewers still have to deal with it. That's every weekend
-   declassification whose period equals the ceiling's. Would the office prefer the Friday before?
-2. **Is it right to refuse one kind of heading that has too few commas?** A stray quote in the
+1. **Is it right to refuse one kind of heading that has too few commas?** A stray quote in the
    header that closes further left, in the last row, can swallow an input's only one or two rows:
 
        file,date,action,"by
@@ -91,5 +86,6 @@ With a log:
 With `--weekdays`:
 - An outstanding date on a Saturday or Sunday is put off to Monday, which may be the ceiling itself.
   If Monday is past the ceiling, the date doesn't move at all, even from Saturday to Sunday, and the
-  file isn't in breach.
+  file isn't in breach. It has no mark, and may be overdue on that Monday. Friday would release a
+  file that a code still covers.
 - Dates are put off last. Breaches, early releases and next reviews all go by the dates before that.

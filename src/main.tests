@@ -747,6 +747,15 @@ test "a declassification on its ceiling stays on its weekend, and is no breach" 
   })
 }
 
+test "a date that stays on its Sunday is overdue on the Monday" with scenarios {
+  with_export("SUN,2000-01-07,LOW\n", () => {
+    write_log("")
+    window = "--from 2000-04-17 --to 2000-04-30"
+    expect run_command("{inputs} {window} --log log.csv --weekdays").stdout
+      .contains("2000-04-16  declassification  SUN   LOW\n\nDue from 2000-04-17")
+  })
+}
+
 test "--help describes --weekdays, which takes no value" with scenarios {
   with_export("", () => {
     expect run_command("--help").stdout
