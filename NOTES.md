@@ -57,7 +57,8 @@
   the table has no time limit.
 - Below the header, rows whose cells are all empty are skipped. Above it, only blank lines are.
 - When text is looked for under an empty heading, a heading or a cell with nothing visible is empty,
-  even if it has tabs, no-break spaces or zero-width characters.
+  even if it has tabs, no-break spaces or zero-width characters. Two headings of the very same
+  spaces are still refused as a repeated name.
 - When a cell is tested for swallowed rows, LF, CR LF and a lone CR are all line breaks.
 - Two ids are the same if they differ only in invisible characters, in the kind of a space or in how
   an accent is encoded. An id with nothing visible is no id. Case counts.

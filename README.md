@@ -82,7 +82,8 @@ date. Whether it's dropped, and whether a release was early, go by the dates bef
 So only the due and overdue lists can change.
 
 ## Inputs
-All are CSV in UTF-8, with a header row. Other columns are ignored, but no two may share a name.
+All are CSV in UTF-8, with a header row. Other named columns are ignored, but no two may share a
+name.
 
 **An input that's cut short can pass as whole,** since it may still be valid CSV. An export that
 ends in `A;B` and loses `;B`, or a table whose last period loses a digit, gives an early release
@@ -107,6 +108,27 @@ elsewhere. One that's in that folder, or below it, is refused.
 | `ceiling_days` | Days from origin to the ceiling. A file gets its most restrictive code's |
 | `repeat_days` | Days from the latest review to the next. A file gets the shortest of its codes'. An empty cell, or no such column, calls for no repeat |
 
+## Slips that stop the run
+Each of these could give a clean but wrong report, so it gives none, but a message and exit code 2.
+For the first two, the message names the input and the line on which the row begins.
+
+- **Text under an empty heading,** in any input, as when a spreadsheet splits `A;B` into two cells.
+  A heading or a cell of only spaces is empty, and empty cells there are harmless. **A code that
+  lands under a named heading isn't noticed,** since that's just another column.
+- **A cell that may hold other rows,** in any input, as when two ditto marks (`"`) make one cell of
+  all that's between them. That's a cell or a heading with a line break and at least as many commas
+  as separate the header's columns. **An honest cell of several lines with that many commas is
+  refused too,** so take out its line breaks or some commas. So is a header with no rows below it,
+  if a heading's line break splits it into a sound header and a row of the same width.
+- **A near miss for `repeat_days`:** any other heading in the table whose letters alone spell
+  `repeatdays` in any case, such as `Repeat Days`. That holds without a log, and beside a correct
+  heading. One with other letters, such as `repeat`, is just another column, and gives no repeats.
+- **`--log`, `--exemptions`, `--from` or `--to` given more than once,** even with the same value.
+  To use two logs, put their rows in one file. `--weekdays` may be repeated.
+- **A code that's in the table twice,** even if the two differ in invisible characters, in the kind
+  of a space or in how an accent is encoded. Case counts, and a letter that only looks like another
+  isn't noticed. The export's codes are still matched exactly.
+
 NOTES.md has the finer rules, and a question for the office.
 
 ## What's proved
@@ -114,6 +136,9 @@ These hold whatever Python answers. They start from the export, the table and th
 parsed, and are about runs that don't crash. A file is *scheduled* if its dates passed the checks,
 and *in breach* if it's listed as breaking the rules. A date is *outstanding* if its file is neither
 in breach nor rejected, and the log, if any, doesn't show it as done.
+
+No table is used that has two codes that would count as the same if they were ids. Which ids count
+as the same is only tested.
 
 For each file, before any log or `--weekdays` is applied:
 - It ends up scheduled, in breach or rejected, unless the module gives no answer and the run stops.
@@ -186,6 +211,9 @@ and that each problem is worded correctly.
   early breaks none of the office's rules, as long as it isn't before the review or the origin. Nor
   does a next review that's too late or left out.
 - Reading the CSV files, and that valid ones lead to a report.
+- That the other four slips stop the run. Empty headings and stray quotes are tried on generated
+  sheets for all three inputs, with two quotes in every pair of cells on different rows, and near
+  misses for `repeat_days` on generated headings.
 - That Python and the command read the same codes and numbers in the table, and that neither takes
   a number with grouped digits for another (test/table_agreement.py). They differ on `1e+3`, which
   only the command accepts.

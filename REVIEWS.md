@@ -1,4 +1,6 @@
 # Reviews
+The office has settled all ten cases below. Cases 1, 2, 3, 7 and 8 now stop the run, as README.md
+says. The rest stay as they are, and so does the weekend date that NOTES.md used to ask about.
 
 ## 2027-01-07, after `--weekdays` (1af382d)
 **No bug found.** Six cases below could still hurt a user, and are for the owner to decide.
