@@ -10,6 +10,13 @@
    The office asked that such cells be read as before, but that would break rules 5 and 13. So it's
    refused if there are no rows below, and without those quotes the first line would be a sound
    header and the last a row of the same width.
+2. **Is one gap in rule 13 acceptable?** A quoted cell that begins and ends with a comma, such as
+   `","`, can pair off with a stray quote on each side of it. That leaves two cells with too few
+   commas, which can't be told from honest ones, so they're read as the office asked. F2 is lost:
+
+       file,origin,codes,a,b,c
+       F1,2027-01-01,A,x,",y
+       F2,2027-01-01,B,",",z,"
 
 ## Rules that must always hold
 1. No file is scheduled for a date before its origin.

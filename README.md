@@ -119,7 +119,8 @@ For the first two, the message names the input and the line on which the row beg
   all that's between them. That's a cell or a heading with a line break and at least as many commas
   as separate the header's columns. **An honest cell of several lines with that many commas is
   refused too,** so take out its line breaks or some commas. So is a header with no rows below it,
-  if a heading's line break splits it into a sound header and a row of the same width.
+  if a heading's line break splits it into a sound header and a row of the same width. Stray
+  quotes can still pass if a quoted cell between them begins and ends with a comma, such as `","`.
 - **A near miss for `repeat_days`:** any other heading in the table whose letters alone spell
   `repeatdays` in any case, such as `Repeat Days`. That holds without a log, and beside a correct
   heading. One with other letters, such as `repeat`, is just another column, and gives no repeats.
@@ -129,7 +130,7 @@ For the first two, the message names the input and the line on which the row beg
   of a space or in how an accent is encoded. Case counts, and a letter that only looks like another
   isn't noticed. The export's codes are still matched exactly.
 
-NOTES.md has the finer rules, and a question for the office.
+NOTES.md has the finer rules, and two questions for the office.
 
 ## What's proved
 These hold whatever Python answers. They start from the export, the table and the log as they were
