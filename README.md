@@ -130,7 +130,7 @@ For the first two, the message names the input and the line on which the row beg
   of a space or in how an accent is encoded. Case counts, and a letter that only looks like another
   isn't noticed. The export's codes are still matched exactly.
 
-NOTES.md has the finer rules, and two questions for the office.
+NOTES.md has the finer rules.
 
 ## What's proved
 These hold whatever Python answers. They start from the export, the table and the log as they were
