@@ -4,9 +4,9 @@ import time
 import server/scenarios { CommandResult, run_command, write_file }
 import ./calculator { Calculators }
 
-const table_bytes: [u8] = embed "../testdata/exemptions/codes.csv"
-const table_path = "testdata/exemptions/codes.csv"
-const inputs = "export.csv --exemptions testdata/exemptions"
+const table_bytes: [u8] = embed "../testdata/assorted_codes/codes.csv"
+const table_path = "testdata/assorted_codes/codes.csv"
+const inputs = "export.csv --exemptions testdata/assorted_codes"
 const year_2000 = "{inputs} --from 2000-01-01 --to 2000-12-31"
 
 fn with_export(rows: Str, scene: fn()) {
@@ -167,8 +167,8 @@ test "a table that's replaced between the two readings gives no report" with sce
 
 test "an export in the exemption folder is refused" with scenarios {
   with_export("", () => {
-    write_file("testdata/exemptions/export.csv", "file,origin,codes\n")
-    expect run_command("testdata/exemptions/{year_2000}")
+    write_file("testdata/assorted_codes/export.csv", "file,origin,codes\n")
+    expect run_command("testdata/assorted_codes/{year_2000}")
       == refusal("the export is in the exemption folder, which Python can read")
   })
 }
@@ -247,8 +247,8 @@ test "a log that's missing, malformed or short of a column gives no report" with
 
 test "a log in the exemption folder is refused" with scenarios {
   with_export("F,2000-01-01,LOW\n", () => {
-    write_file("testdata/exemptions/log.csv", "file,date,action\nF,2000-01-11,reviewed\n")
-    expect run_command("{year_2000} --log testdata/exemptions/log.csv")
+    write_file("testdata/assorted_codes/log.csv", "file,date,action\nF,2000-01-11,reviewed\n")
+    expect run_command("{year_2000} --log testdata/assorted_codes/log.csv")
       == refusal("the log is in the exemption folder, which Python can read")
   })
 }
@@ -900,7 +900,7 @@ test "what only comes near a slip is reported as usual" with scenarios {
 
 // ## A model of the whole command
 
-// These are rows of testdata/exemptions/codes.csv, apart from `unlisted`. The review period of
+// These are rows of testdata/assorted_codes/codes.csv, apart from `unlisted`. The review period of
 // `blank` is empty there, and the repeat of `vague` isn't a number.
 table Code | text: Str | rank: Int | review: Int | declassify: Int | ceiling: Int | repeat: Int? {
   low      | "LOW"     | 1         | 10          | 100             | 100          | 7

@@ -1,24 +1,20 @@
-import grants
 import sim
 import tasks
 import ./calculator { Calculators }
-import ./exemptions { Exemptions }
-
-const table_bytes: [u8] = embed "../testdata/exemptions/codes.csv"
+import ./tables { assess_rows, open_calculator }
 
 // What becomes of a file whose origin is day 0, after these actions on these days. With the code
 // LOW, its first review is on day 10 and its declassification on day 100, and reviews repeat after
 // 7 days.
 fn outcome(codes: Str, actions: [(log.Action, Int)]) -> Outcome {
-  known = Exemptions.parse(table_bytes.utf8_lossy())
-  python = Calculator.open(grants.readable("testdata/exemptions"))
-  entries = export.parse("file,origin,codes\nF,1970-01-01,{codes}")
+  python = open_calculator()
+  files = assess_rows("F,1970-01-01,{codes}", python)
   rows = actions.map(((action, day)) => {
     log.Row { line: 2, id: "F", date: days.format(day), action: action.name }
   })
 
-  files = schedule.assess_all(entries, known, python)
-  update_all(files, log.sift(rows, entries, 1000), python)[0].outcome
+  logged = log.sift(rows, files.map(file => file.entry), 1000)
+  update_all(files, logged, python)[0].outcome
 }
 
 fn low(day: Int) -> Deadline { Deadline { day, code: "LOW" } }

@@ -1,17 +1,13 @@
-import grants
 import sim
 import tasks
 import unicode
 import ./calculator { Calculators }
 import ./rules { Deadline }
-
-const table_bytes: [u8] = embed "../testdata/exemptions/codes.csv"
+import ./tables { assess_rows, open_calculator }
 
 // The rows have the columns file, origin and codes. 1970-01-01 is day 0.
 fn outcomes(rows: Str) -> List<Outcome> {
-  known = Exemptions.parse(table_bytes.utf8_lossy())
-  python = Calculator.open(grants.readable("testdata/exemptions"))
-  assess_all(export.parse("file,origin,codes\n{rows}"), known, python).map(file => file.outcome)
+  assess_rows(rows, open_calculator()).map(file => file.outcome)
 }
 
 fn dates_from(code: Str, review: Int, declassification: Int) -> Dates {
