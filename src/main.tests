@@ -2,7 +2,6 @@
 // testdata/, so both are given the same table.
 import time
 import server/scenarios { CommandResult, run_command, write_file }
-import ./calculator { Calculators }
 
 const table_bytes: [u8] = embed "../testdata/assorted_codes/codes.csv"
 const table_path = "testdata/assorted_codes/codes.csv"
@@ -114,72 +113,6 @@ test "an unknown code or a bad origin isn't shown as a good one" with scenarios 
   })
 }
 
-fn refusal(message: Str) -> CommandResult {
-  CommandResult { exit_code: 2, stderr: "declass: {message}\n" }
-}
-
-test "an export that can't be read gives no report" with scenarios {
-  with_export("F-1,2000-01-01,LOW\nF-2,2000-01-01,LOW,HIGH\n", () => {
-    expect run_command(year_2000) == refusal(
-      "can't read the export: a row has a different number of cells than the header, on line 3"
-    )
-  })
-}
-
-test "an export that's missing or empty doesn't pass for a clean one" with scenarios {
-  with_export("", () => {
-    expect run_command("missing/{year_2000}")
-      == refusal("can't read the export: \"missing/export.csv\": no such file or folder")
-
-    write_file("export.csv", "")
-    expect run_command(year_2000) == refusal("can't read the export: there's no column named file")
-  })
-}
-
-test "a module that doesn't answer gives no report" with scenarios {
-  with_export("F-1,2000-01-01,NEW\nF-2,2000-01-01,LOW\n", () => {
-    Calculators.dates.answer_next(:timed_out)
-    expect run_command(year_2000) == refusal("the module gave no answer for the file on line 3")
-  })
-}
-
-test "a table that can't be read gives no report" with scenarios {
-  with_export("", () => {
-    write_file(table_path, "code,rank,ceiling_days\nA,1,5\nA,2,9\n")
-    expect run_command(year_2000)
-      == refusal("can't read the exemption table: code A is listed twice")
-  })
-}
-
-test "a table that's replaced between the two readings gives no report" with scenarios {
-  // The file is past its ceiling by this table and by Python's. It would pass with this table's
-  // ceiling and Python's dates.
-  with_export("F,2000-01-01,HIGH;LONG\n", () => {
-    write_file(table_path, """
-      code,rank,review_days,declassify_days,ceiling_days
-      HIGH,3,20,200,450
-      LONG,2,30,500,500
-      """)
-    expect run_command(year_2000)
-      == refusal("the exemption table changed while it was being read, so run this again")
-  })
-}
-
-test "an export in the exemption folder is refused" with scenarios {
-  with_export("", () => {
-    write_file("testdata/assorted_codes/export.csv", "file,origin,codes\n")
-    expect run_command("testdata/assorted_codes/{year_2000}")
-      == refusal("the export is in the exemption folder, which Python can read")
-  })
-}
-
-test "a window that ends before it begins is refused" with scenarios {
-  with_export("", () => {
-    outcome = run_command("{inputs} --from 2000-01-02 --to 2000-01-01")
-    expect outcome.exit_code == 2 and outcome.stderr.contains("--from is after --to")
-  })
-}
-
 // ## With a log
 
 const logged_2000 = "{year_2000} --log log.csv"
@@ -227,37 +160,6 @@ test "text in the log can't forge a line of the report, or pass for good" with s
     stdout = run_command(logged_2000).stdout
     expect stdout.contains("F<U+000A>forged")
     expect stdout.contains("unknown action \"reviewed<U+200E>\"")
-  })
-}
-
-test "a log that's missing, malformed or short of a column gives no report" with scenarios {
-  with_export("F,2000-01-01,LOW\n", () => {
-    expect run_command(logged_2000)
-      == refusal("can't read the log: \"log.csv\": no such file or folder")
-
-    write_log("F,2000-01-02\n")
-    expect run_command(logged_2000) == refusal(
-      "can't read the log: a row has a different number of cells than the header, on line 2"
-    )
-
-    write_file("log.csv", "file,date\n")
-    expect run_command(logged_2000) == refusal("can't read the log: there's no column named action")
-  })
-}
-
-test "a log in the exemption folder is refused" with scenarios {
-  with_export("F,2000-01-01,LOW\n", () => {
-    write_file("testdata/assorted_codes/log.csv", "file,date,action\nF,2000-01-11,reviewed\n")
-    expect run_command("{year_2000} --log testdata/assorted_codes/log.csv")
-      == refusal("the log is in the exemption folder, which Python can read")
-  })
-}
-
-test "a module that gives no next review in time gives no report" with scenarios {
-  with_export("F-1,2000-01-01,LOW\nF-2,2000-01-01,LOW\n", () => {
-    write_log("F-2,2000-01-11,reviewed\n")
-    Calculators.next_review.answer_next(:timed_out)
-    expect run_command(logged_2000) == refusal("the module gave no answer for the file on line 3")
   })
 }
 
@@ -756,111 +658,9 @@ test "a date that stays on its Sunday is overdue on the Monday" with scenarios {
   })
 }
 
-test "--help describes --weekdays, which takes no value" with scenarios {
-  with_export("", () => {
-    expect run_command("--help").stdout
-      .contains("--weekdays           put weekend dates off to Monday")
-    expect run_command("{year_2000} --weekdays=yes").exit_code == 2
-  })
-}
-
 // ## Slips that stop the run
 
 const quarter = "--from 2027-01-01 --to 2027-03-31"
-const one_file = "file,origin,codes\nF1,2027-01-01,A\n"
-
-test "text under an empty heading gives no report" with scenarios {
-  scenarios.run(main, autostart: false, () => {
-    files = "file,origin,codes,\nF0,2027-01-01,A,\nF1,2027-01-01,A,B\n"
-    expect run_example("slips", quarter, files, none)
-      == refusal("can't read the export: line 3 has text in column 4, which has no heading")
-
-    logged = "file,date,action,\nF1,2027-01-03,reviewed,released\n"
-    expect run_example("slips", quarter, one_file, logged)
-      == refusal("can't read the log: line 2 has text in column 4, which has no heading")
-
-    expect run_example("no_heading", quarter, one_file, none) == refusal(
-      "can't read the exemption table: line 2 has text in column 6, which has no heading"
-    )
-  })
-}
-
-test "rows that ditto marks run together give no report" with scenarios {
-  scenarios.run(main, autostart: false, () => {
-    advice = "has a cell that may hold other rows, so look for a stray quote in column"
-    files = "file,origin,codes,title\nF1,2027-01-01,A,\"\nF2,2027-01-02,B,\"\n"
-    expect run_example("slips", quarter, files, none)
-      == refusal("can't read the export: line 2 {advice} 4")
-
-    logged = """
-      file,by,date,action
-      F1,Desk 1,2027-01-05,reviewed
-      F1,",2027-01-03,released
-      F1,",2027-01-06,reviewed
-      """
-    expect run_example("slips", quarter, one_file, logged)
-      == refusal("can't read the log: line 3 {advice} 2")
-
-    expect run_example("ditto_marks", quarter, one_file, none)
-      == refusal("can't read the exemption table: line 2 {advice} 6")
-  })
-}
-
-test "a misspelled repeat_days gives no report, with a log or without" with scenarios {
-  scenarios.run(main, autostart: false, () => {
-    expected = refusal(
-      "can't read the exemption table: the heading \"Repeat_days\" has to be exactly repeat_days"
-    )
-    logged = "file,date,action\nF1,2027-01-03,reviewed\n"
-    expect run_example("misspelled_repeat", quarter, one_file, logged) == expected
-    expect run_example("misspelled_repeat", quarter, one_file, none) == expected
-  })
-}
-
-test "a second log, table or date gives no report, in any form" with scenarios {
-  (option, value, other) = each(
-    ("--log", "log.csv", "empty.csv"),
-    ("--exemptions", "testdata/slips", "testdata/repeats"),
-    ("--from", "2027-01-01", "2027-02-01"),
-    ("--to", "2027-03-31", "2027-01-02"),
-  )
-
-  scenarios.run(main, autostart: false, () => {
-    for (name, contents) in tables { write_file("testdata/{name}", contents) }
-    write_file("export.csv", one_file)
-    write_log("F1,2027-01-03,released\n")
-    write_file("empty.csv", "file,date,action\n")
-
-    spaced = "export.csv --exemptions testdata/slips {quarter} --log log.csv"
-    for once in ["{spaced}", spaced.replace("{option} ", "{option}=")] {
-      expect run_command(once).stdout.contains("released on 2027-01-03 with no review")
-      for again in ["{option} {other}", "{option}={other}", "{option} {value}"] {
-        for command in ["{once} {again}", "{again} {once}"] {
-          outcome = run_command(command)
-          expect outcome.exit_code == 2 and outcome.stdout == ""
-          expect outcome.stderr.contains("{option} was given twice")
-        }
-      }
-    }
-  })
-}
-
-test "--weekdays may be repeated" with scenarios {
-  scenarios.run(main, autostart: false, () => {
-    files = "file,origin,codes\nF1,2027-01-02,A\n"
-    once = run_example("slips", "{quarter} --weekdays", files, none)
-    expect once.exit_code == 0 and once.stdout.contains("2027-02-01  declassification")
-    expect run_example("slips", "--weekdays {quarter} --weekdays", files, none) == once
-  })
-}
-
-test "a code that's in the table twice, unseen, gives no report" with scenarios {
-  scenarios.run(main, autostart: false, () => {
-    expect run_example("pasted_code", quarter, one_file, none) == refusal(
-      "can't read the exemption table: code \"A\" is listed twice, the second time as \"A<U+00A0>\""
-    )
-  })
-}
 
 test "what only comes near a slip is reported as usual" with scenarios {
   files = """

@@ -17,6 +17,16 @@ pub const assorted_codes = Table {
   text: assorted_bytes.utf8_lossy(),
 }
 
+pub const two_plain_codes = Table {
+  folder: "testdata/two_plain_codes",
+  text: """
+    code,rank,review_days,declassify_days,ceiling_days,repeat_days
+    A,1,10,28,60,5
+    B,2,0,30,30,
+
+    """,
+}
+
 // Opens the real Python module on `assorted_codes`.
 pub fn open_calculator() -> Calculator {
   Calculator.open(grants.readable("testdata/assorted_codes"))

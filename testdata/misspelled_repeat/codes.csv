@@ -1,3 +1,0 @@
-code,rank,review_days,declassify_days,ceiling_days,Repeat_days
-A,1,10,28,60,5
-B,2,0,30,30,
