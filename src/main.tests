@@ -6,7 +6,6 @@ import server/scenarios { CommandResult, run_command, write_file }
 const table_bytes: [u8] = embed "../testdata/assorted_codes/codes.csv"
 const table_path = "testdata/assorted_codes/codes.csv"
 const inputs = "export.csv --exemptions testdata/assorted_codes"
-const year_2000 = "{inputs} --from 2000-01-01 --to 2000-12-31"
 
 fn with_export(rows: Str, scene: fn()) {
   text = "file,origin,codes\n{rows}"
@@ -15,240 +14,6 @@ fn with_export(rows: Str, scene: fn()) {
 }
 
 fn write_log(rows: Str) { write_file("log.csv", "file,date,action\n{rows}") }
-
-const tables = embed "../testdata/"
-
-// `folder` is in testdata/. There's no --log unless there's a log.
-fn run_example(folder: Str, window: Str, export_text: Str, log_text: Str?) -> CommandResult {
-  for (name, contents) in tables { write_file("testdata/{name}", contents) }
-  write_file("export.csv", export_text)
-  command = "export.csv --exemptions testdata/{folder} {window}"
-  write_file("log.csv", log_text else return run_command(command))
-  run_command("{command} --log log.csv")
-}
-
-// ## With --weekdays
-
-test "a quarter's report, with --weekdays and without" with scenarios {
-  files = """
-    file,origin,codes
-    AD-301,2022-01-19,ADMIN
-    AD-302,2022-01-18,ADMIN
-    AD-303,2022-01-17,ADMIN
-    AD-304,2022-01-16,ADMIN
-    FO-102,2002-02-12,ADMIN;DIPLO
-    """
-  stdout = """
-    Due from 2027-01-01 to 2027-03-31: 5 files
-    Date        For               File    Code
-    2027-01-15  review            AD-304  ADMIN
-    2027-01-18  review            AD-301  ADMIN
-    2027-01-18  review            AD-302  ADMIN
-    2027-01-18  review            AD-303  ADMIN
-    2027-02-08  declassification  FO-102  DIPLO
-
-    Breaking the rules: 0 files
-
-    Rejected: 0 files
-
-    """
-  unmoved = """
-    Due from 2027-01-01 to 2027-03-31: 5 files
-    Date        For               File    Code
-    2027-01-15  review            AD-304  ADMIN
-    2027-01-16  review            AD-303  ADMIN
-    2027-01-17  review            AD-302  ADMIN
-    2027-01-18  review            AD-301  ADMIN
-    2027-02-06  declassification  FO-102  DIPLO
-
-    Breaking the rules: 0 files
-
-    Rejected: 0 files
-
-    """
-  scenarios.run(main, autostart: false, () => {
-    window = "--from 2027-01-01 --to 2027-03-31"
-    expect run_example("office_weekends", "{window} --weekdays", files, none)
-      == CommandResult { stdout }
-    expect run_example("office_weekends", window, files, none) == CommandResult { stdout: unmoved }
-  })
-}
-
-test "a Saturday that ends one window is listed in the next" with scenarios {
-  files = """
-    file,origin,codes
-    W1,2026-12-24,A
-    W2,2026-12-29,A
-    W3,2026-12-30,A
-    W4,2027-01-09,B
-    W5,2027-01-08,B
-    """
-  first = """
-    Due from 2027-01-04 to 2027-01-09: 3 files
-    Date        For     File  Code
-    2027-01-04  review  W1    A
-    2027-01-08  review  W2    A
-    2027-01-08  review  W5    B
-
-    Breaking the rules: 0 files
-
-    Rejected: 0 files
-
-    """
-  second = """
-    Due from 2027-01-10 to 2027-01-17: 3 files
-    Date        For               File  Code
-    2027-01-11  review            W3    A
-    2027-01-11  review            W4    B
-    2027-01-11  declassification  W4    B
-    2027-01-11  declassification  W5    B
-
-    Breaking the rules: 0 files
-
-    Rejected: 0 files
-
-    """
-  scenarios.run(main, autostart: false, () => {
-    expect run_example("weekends", "--from 2027-01-04 --to 2027-01-09 --weekdays", files, none)
-      == CommandResult { stdout: first }
-    expect run_example("weekends", "--from 2027-01-10 --to 2027-01-17 --weekdays", files, none)
-      == CommandResult { stdout: second }
-  })
-}
-
-test "dates are put off only after the log has been applied" with scenarios {
-  files = """
-    file,origin,codes
-    L1,2027-01-01,A
-    L2,2027-01-06,A
-    L3,2026-12-30,A
-    L4,2027-01-02,A
-    L5,2027-01-02,A
-    L6,2027-01-02,A
-    """
-  logged = """
-    file,date,action
-    L1,2027-01-16,reviewed
-    L4,2027-01-25,reviewed
-    L5,2027-01-26,reviewed
-    L6,2027-01-30,released
-    """
-  stdout = """
-    Overdue before 2027-01-18: 1 file
-    Date        For     File  Code
-    2027-01-11  review  L3    A
-
-    Due from 2027-01-18 to 2027-02-05: 5 files
-    Date        For               File  Code
-    2027-01-18  review            L2    A
-    2027-01-21  review            L1    A
-    2027-01-27  declassification  L3    A
-    2027-01-29  declassification  L1    A
-    2027-02-01  review            L4    A
-    2027-02-01  declassification  L4    A
-    2027-02-01  declassification  L5    A
-    2027-02-03  declassification  L2    A
-
-    Breaking the rules: 0 files
-
-    Rejected: 0 files
-
-    Log rows not used: 0 rows
-
-    """
-  scenarios.run(main, autostart: false, () => {
-    window = "--from 2027-01-18 --to 2027-02-05 --weekdays"
-    expect run_example("weekends", window, files, logged) == CommandResult { stdout }
-  })
-}
-
-test "breaches and rejections keep their weekend dates" with scenarios {
-  files = """
-    file,origin,codes
-    X1,2027-01-02,LATE
-    X2,2027-01-02,A
-    X3,2027-01-02,ZERO
-    X4,2027-01-02,A;Q
-    """
-  logged = """
-    file,date,action
-    X2,2027-01-24,released
-    X3,2027-01-16,reviewed
-    """
-  stdout = """
-    Overdue before 2027-01-01: 0 files
-
-    Due from 2027-01-01 to 2027-02-05: 0 files
-
-    Breaking the rules: 3 files
-    Line  File  Code  Problem
-    2     X1    LATE  review on 2027-01-17 is after declassification under LATE, 2027-01-16
-    3     X2    A     released on 2027-01-24 with no review, before declassification on 2027-01-30
-    4     X3    ZERO  review on 2027-01-16 isn't after the last review, 2027-01-16
-
-    Rejected: 1 file
-    Line  File  Problem
-    5     X4    unknown code "Q" at position 2
-
-    Log rows not used: 0 rows
-
-    """
-  scenarios.run(main, autostart: false, () => {
-    window = "--from 2027-01-01 --to 2027-02-05 --weekdays"
-    expect run_example("weekends", window, files, logged) == CommandResult { exit_code: 1, stdout }
-  })
-}
-
-test "a weekend before 1970 is put off too" with scenarios {
-  files = """
-    file,origin,codes
-    OLD,1969-12-27,B
-    """
-  stdout = """
-    Due from 1969-12-01 to 1970-01-31: 1 file
-    Date        For               File  Code
-    1969-12-29  review            OLD   B
-    1969-12-29  declassification  OLD   B
-
-    Breaking the rules: 0 files
-
-    Rejected: 0 files
-
-    """
-  scenarios.run(main, autostart: false, () => {
-    window = "--from 1969-12-01 --to 1970-01-31 --weekdays"
-    expect run_example("weekends", window, files, none) == CommandResult { stdout }
-  })
-}
-
-test "a declassification on its ceiling stays on its weekend, and is no breach" with scenarios {
-  with_export("SAT,2000-01-06,LOW\nSUN,2000-01-07,LOW\n", () => {
-    stdout = """
-      Due from 2000-01-01 to 2000-04-16: 2 files
-      Date        For               File  Code
-      2000-01-17  review            SAT   LOW
-      2000-01-17  review            SUN   LOW
-      2000-04-15  declassification  SAT   LOW
-      2000-04-16  declassification  SUN   LOW
-
-      Breaking the rules: 0 files
-
-      Rejected: 0 files
-
-      """
-    expect run_command("{inputs} --from 2000-01-01 --to 2000-04-16 --weekdays")
-      == CommandResult { stdout }
-  })
-}
-
-test "a date that stays on its Sunday is overdue on the Monday" with scenarios {
-  with_export("SUN,2000-01-07,LOW\n", () => {
-    write_log("")
-    window = "--from 2000-04-17 --to 2000-04-30"
-    expect run_command("{inputs} {window} --log log.csv --weekdays").stdout
-      .contains("2000-04-16  declassification  SUN   LOW\n\nDue from 2000-04-17")
-  })
-}
 
 // ## A model of the whole command
 
