@@ -1,63 +1,50 @@
-// These run the real main and the real Python module. Main reads a simulated disk and Python reads
-// testdata/, so both are given the same table.
+// A slow, plain model of the whole command, for model_agreement.tests. It has to share no code with
+// the command, or one slip would change both.
 import time
-import server/scenarios { CommandResult, run_command, write_file }
-
-const table_bytes: [u8] = embed "../testdata/assorted_codes/codes.csv"
-const table_path = "testdata/assorted_codes/codes.csv"
-const inputs = "export.csv --exemptions testdata/assorted_codes"
-
-fn with_export(rows: Str, scene: fn()) {
-  text = "file,origin,codes\n{rows}"
-  files = [("export.csv", text.bytes), (table_path, table_bytes)]
-  scenarios.run(main, autostart: false, files: files, scene)
-}
-
-fn write_log(rows: Str) { write_file("log.csv", "file,date,action\n{rows}") }
-
-// ## A model of the whole command
+import server/scenarios { CommandResult }
 
 // These are rows of testdata/assorted_codes/codes.csv, apart from `unlisted`. The review period of
 // `blank` is empty there, and the repeat of `vague` isn't a number.
-table Code | text: Str | rank: Int | review: Int | declassify: Int | ceiling: Int | repeat: Int? {
-  low      | "LOW"     | 1         | 10          | 100             | 100          | 7
-  high     | "HIGH"    | 3         | 20          | 200             | 300          | 30
-  tight    | "TIGHT"   | 3         | 20          | 150             | 150          | 30
-  long     | "LONG"    | 2         | 30          | 400             | 500          | none
-  late     | "LATE"    | 1         | 90          | 80              | 100          | 7
-  back     | "BACK"    | 1         | -1          | 50              | 100          | 7
-  blank    | "BLANK"   | 1         | 0           | 50              | 100          | 7
-  once     | "ONCE"    | 1         | 10          | 100             | 100          | none
-  stuck    | "STUCK"   | 1         | 10          | 100             | 100          | 0
-  vague    | "VAGUE"   | 1         | 10          | 100             | 100          | none
-  unlisted | "NEW"     | 0         | 0           | 0               | 0            | none
+pub table Code | text: Str | rank: Int | review: Int | declassify: Int | ceiling: Int
+    | repeat: Int? {
+  low      | "LOW"   | 1 | 10 | 100 | 100 | 7
+  high     | "HIGH"  | 3 | 20 | 200 | 300 | 30
+  tight    | "TIGHT" | 3 | 20 | 150 | 150 | 30
+  long     | "LONG"  | 2 | 30 | 400 | 500 | none
+  late     | "LATE"  | 1 | 90 | 80  | 100 | 7
+  back     | "BACK"  | 1 | -1 | 50  | 100 | 7
+  blank    | "BLANK" | 1 | 0  | 50  | 100 | 7
+  once     | "ONCE"  | 1 | 10 | 100 | 100 | none
+  stuck    | "STUCK" | 1 | 10 | 100 | 100 | 0
+  vague    | "VAGUE" | 1 | 10 | 100 | 100 | none
+  unlisted | "NEW"   | 0 | 0  | 0   | 0   | none
 }
 
 // Days from 1999-12-01, so that periods cross a new year and a leap day.
-type Offset = Int where 0 <= it <= 400
+pub type Offset = Int where 0 <= it <= 400
 
 // A shared id is only a fault if several rows have it.
-type Flaw = shared_id | no_id | bad_origin | no_codes
+pub type Flaw = shared_id | no_id | bad_origin | no_codes
 
-data Sample { origin: Offset, first_code: Code, more_codes: [Code?; 2], flaw: Flaw? }
+pub data Sample { origin: Offset, first_code: Code, more_codes: [Code?; 2], flaw: Flaw? }
 
-fn Sample.id(self, at: Int) -> Text {
+pub fn Sample.id(self, at: Int) -> Text {
   if @flaw == :no_id { "" } else if @flaw == :shared_id { "SHARED" } else { "F{at.zero_pad(4)}" }
 }
 
-fn Sample.codes(self) -> List<Code> {
+pub fn Sample.codes(self) -> List<Code> {
   if @flaw == :no_codes { [] } else { [@first_code] + @more_codes.filter_map(code => code) }
 }
 
 // A row of the log. Its date is an offset too, and none stands for one that isn't a date.
-data Logged { id: Text, offset: Int?, action: Text }
+pub data Logged { id: Text, offset: Int?, action: Text }
 
 // Leaves one space between the words of each line.
-fn squeeze(text: Str) -> Text {
+pub fn squeeze(text: Str) -> Text {
   text.split('\n').map(line => line.words().list().join(" ")).join("\n")
 }
 
-fn date_at(offset: Int) -> time.Date {
+pub fn date_at(offset: Int) -> time.Date {
   time.Date.of(1999, 12, 1)?.plus_days(offset) else panic("it's within a few years")
 }
 
@@ -169,12 +156,12 @@ fn model_section(title: Str, columns: Str, rows: [(Int, Text)], noun: Str = "fil
 }
 
 // Returns the whole result of the command, with one space between a table's cells.
-fn model_result(
+pub fn model_result(
   samples: [Sample],
   logged: List<Logged>?,
   first: Int,
   last: Int,
-  skips_weekends: Bool,
+  puts_off_weekends: Bool,
 ) -> CommandResult {
   var unused = List<(Int, Text)>(), counted = List<Logged>()
   for at, row in (logged else []) {
@@ -228,7 +215,7 @@ fn model_result(
       :broken(fault) => broken.push((at, "{at + 2} {file} {fault}"))
       :rejected(reason) => rejected.push((at, "{at + 2} {file} {reason}"))
       :waiting(outstanding) => for (event, computed, code) in outstanding {
-        date = if skips_weekends { model_put_off(computed, ceiling) } else { computed }
+        date = if puts_off_weekends { model_put_off(computed, ceiling) } else { computed }
         row = (at, "{date} {event} {file} {code}")
         if date < date_at(first) {
           overdue.push(row)
@@ -253,145 +240,4 @@ fn model_result(
     exit_code: if broken.is_empty() and rejected.is_empty() and unused.is_empty() { 0 } else { 1 },
     stdout: if logged is none { sections[1..4].join("\n") } else { sections.join("\n") },
   }
-}
-
-fn export_of(samples: [Sample]) -> Text {
-  var rows = ""
-  for at, sample in samples {
-    origin = if sample.flaw == :bad_origin { "1900-02-29" } else { date_at(sample.origin).text() }
-    rows.add("{sample.id(at)},{origin},{sample.codes().map(code => code.text).join(";")}\n")
-  }
-
-  rows
-}
-
-// Runs the command with --weekdays and without.
-fn expect_model_result(samples: [Sample], logged: List<Logged>?, first: Int, last: Int) {
-  with_export(export_of(samples), () => {
-    var command = "{inputs} --from {date_at(first)} --to {date_at(last)}"
-    if logged is some(log_rows) {
-      write_log(
-        log_rows
-          .map(row => {
-            date = if row.offset is some(offset) { date_at(offset).text() } else { "2000-02-30" }
-            "{row.id},{date},{row.action}\n"
-          })
-          .join("")
-      )
-      command.add(" --log log.csv")
-    }
-
-    for skips_weekends in [false, true] {
-      outcome = run_command(if skips_weekends { "{command} --weekdays" } else { command })
-      expect CommandResult { ..outcome, stdout: squeeze(outcome.stdout) }
-        == model_result(samples, logged, first, last, skips_weekends)
-    }
-  })
-}
-
-test "the report and the exit code match a simple model" (
-  samples: List<Sample>,
-  first: Offset,
-  length: Offset,
-) with scenarios {
-  expect_model_result(samples, none, first, first + length)
-
-  // Flaws would otherwise leave few files to be dated, and few runs that exit with 0.
-  flawless = samples.map(sample => Sample { ..sample, flaw: none })
-  expect_model_result(flawless, none, first, first + length)
-}
-
-fn due_rows(first: Int, last: Int) -> List<Text> {
-  outcome = run_command("{inputs} --from {date_at(first)} --to {date_at(last)} --weekdays")
-  squeeze(outcome.stdout).lines().filter(line => line.starts_with("2000-")).map(line => "{line}")
-}
-
-test "windows that meet on any day of the week list each date once between them" with scenarios {
-  // A week of files of each kind. LOW's declassifications are on their ceilings and LONG's reviews
-  // aren't, and both fall on days 110 to 116.
-  var samples = List<Sample>()
-  for day in 0..7 {
-    samples.push(Sample {
-      origin: 10 + day,
-      first_code: :low,
-      more_codes: [none, none],
-      flaw: none,
-    })
-
-    samples.push(Sample {
-      origin: 80 + day,
-      first_code: :long,
-      more_codes: [none, none],
-      flaw: none,
-    })
-  }
-
-  with_export(export_of(samples), () => {
-    whole = due_rows(100, 130)
-    expect whole.size == samples.size
-    for end in 109..=118 { expect due_rows(100, end) + due_rows(end + 1, 130) == whole }
-  })
-}
-
-// Days from a file's origin to a row's date. They're few so that rows often tie, and they include
-// the last days that allow a repeat or need a review, and the days after those.
-const lags = [-1, 0, 5, 93, 94, 99, 100, 120, 121, 149, 150, 170, 171, 199, 200, 201]
-
-type Lag = Int where 0 <= it < 16
-type Slip = no_id | other_id | bad_date | bad_action
-data Deed { lag: Lag, is_release: Bool, slips: [Slip?; 2] }
-
-fn log_of(files: [(Sample, [Deed?; 3])], has_slips: Bool) -> List<Logged> {
-  var rows = List<Logged>()
-  for at, (sample, deeds) in files {
-    for deed in deeds.filter_map(deed => deed) {
-      var row = Logged {
-        id: sample.id(at),
-        offset: sample.origin + lags[deed.lag],
-        action: if deed.is_release { "released" } else { "reviewed" },
-      }
-
-      if has_slips and deed.slips.has(:no_id) { row.id = "" }
-      if has_slips and deed.slips.has(:other_id) { row.id = row.id.lower_ascii() }
-      if has_slips and deed.slips.has(:bad_date) { row.offset = none }
-      if has_slips and deed.slips.has(:bad_action) { row.action = row.action.upper_ascii() }
-      rows.push(row)
-    }
-  }
-
-  rows
-}
-
-test "with a log, the report and the exit code match the model" (
-  files: List<(Sample, [Deed?; 3])>,
-  first: Offset,
-  length: Offset,
-) with scenarios {
-  expect_model_result(files.map(file => file.0), log_of(files, true), first, first + length)
-
-  // Mistakes would otherwise leave few rows that count. These come in the other order.
-  flawless = files.map(file => (Sample { ..file.0, flaw: none }, file.1))
-  logged = log_of(flawless, false).reversed()
-  expect_model_result(flawless.map(file => file.0), logged, first, first + length)
-}
-
-test "every two rows about a file give the model's report" with scenarios {
-  set_time_limit(120s)
-  sample = Sample {
-    origin: 10,
-    first_code: each(Code.low, :once, :stuck, :vague),
-    more_codes: [none, each(none, Code.high)],
-    flaw: none,
-  }
-
-  var deeds = List<Deed>(), files = List<(Sample, [Deed?; 3])>()
-  for lag in 0..lags.size {
-    for is_release in [false, true] { deeds.push(Deed { lag, is_release, slips: [none, none] }) }
-  }
-
-  for deed in deeds {
-    for other in deeds { files.push((sample, [deed, other, none])) }
-  }
-
-  expect_model_result(files.map(file => file.0), log_of(files, false), 110, 210)
 }
