@@ -98,20 +98,74 @@ fn model_problem(row: Logged, samples: [Sample]) -> Text? {
   none
 }
 
-// An event's name, its date and the code that produced it.
-type Dated = (Text, time.Date, Text)
+// A row of one of the report's lists, with the position of the file or the log's row that it's
+// about.
+data Listed { at: Int, text: Text }
 
-type Standing = waiting(List<Dated>) | broken(Text) | rejected(Text)
+// Returns the log's rows that count, and the report's rows for those that aren't used.
+fn model_sift(rows: [Logged], samples: [Sample], last: Int) -> (List<Logged>, List<Listed>) {
+  var counted = List<Logged>(), unused = List<Listed>()
+  for at, row in rows {
+    if model_problem(row, samples) is some(problem) {
+      unused.push(problem_row(at, row.id, problem))
+    } else if row.offset is some(offset) and offset <= last {
+      counted.push(row)
+    }
+  }
+
+  (counted, unused)
+}
+
+data Dated { event: Text, date: time.Date, code: Text }
+data FileDates { origin: time.Date, review: Dated, lapse: Dated, ceiling: Dated }
+
+fn model_dates(sample: Sample) -> FileDates {
+  codes = sample.codes()
+  soonest = least(codes, code => code.review)
+  longest = least(codes, code => -code.declassify)
+  top = least(codes, code => code.ceiling - 1000 * code.rank)
+  FileDates {
+    origin: date_at(sample.origin),
+    review: dated("review", sample.origin + soonest.review, soonest),
+    lapse: dated("declassification", sample.origin + longest.declassify, longest),
+    ceiling: dated("ceiling", sample.origin + top.ceiling, top),
+  }
+}
+
+fn dated(event: Str, offset: Int, code: Code) -> Dated {
+  Dated { event, date: date_at(offset), code: code.text }
+}
+
+// Returns each rule that the dates break, after the code at fault.
+fn model_breaches(dates: FileDates) -> List<Text> {
+  FileDates { origin, review, lapse, ceiling } = dates
+  var faults = List<Text>()
+  for own in [review, lapse] {
+    subject = "{own.code} {own.event} on {own.date}"
+    if own.date < origin { faults.push("{subject} is before the origin, {origin}") }
+    if own.date > ceiling.date {
+      faults.push("{subject} is past the ceiling of {ceiling.code}, {ceiling.date}")
+    }
+  }
+
+  if review.date > lapse.date {
+    fault = "is after declassification under {lapse.code}, {lapse.date}"
+    faults.push("{review.code} review on {review.date} {fault}")
+  }
+
+  faults
+}
+
+type Standing = waiting(List<Dated>) | broken(List<Text>) | rejected(List<Text>)
 
 // Returns what the rows that count make of a file whose own dates are good.
-fn model_standing(codes: [Code], review: Dated, lapse: Dated, rows: [Logged]) -> Standing {
+fn model_after_log(codes: [Code], review: Dated, lapse: Dated, rows: [Logged]) -> Standing {
   reviews = rows.filter(row => row.action == "reviewed").filter_map(row => row.offset).sorted()
   releases = rows.filter(row => row.action == "released").filter_map(row => row.offset).sorted()
-  (_, lapses, lapsing_code) = lapse
   if releases.first() is some(release) {
-    if date_at(release) < lapses and reviews.all(day => day > release) {
-      fault = "with no review, before declassification on {lapses}"
-      return :broken("{lapsing_code} released on {date_at(release)} {fault}")
+    if date_at(release) < lapse.date and reviews.all(day => day > release) {
+      fault = "with no review, before declassification on {lapse.date}"
+      return :broken(["{lapse.code} released on {date_at(release)} {fault}"])
     }
 
     return :waiting([])
@@ -119,19 +173,34 @@ fn model_standing(codes: [Code], review: Dated, lapse: Dated, rows: [Logged]) ->
 
   latest = reviews.last() else return :waiting([review, lapse])
   if codes.has(:vague) {
-    return :rejected(
-      "the module failed: ValueError: repeat_days of code 'VAGUE' isn't a whole number"
-    )
+    return :rejected([
+      "the module failed: ValueError: repeat_days of code 'VAGUE' isn't a whole number",
+    ])
   }
 
   repeats = codes.filter_map(code => code.repeat.map(period => (period, code)))
   (period, code) = repeats.sorted_by(repeat => repeat.0).first() else return :waiting([lapse])
-  next = date_at(latest + period)
+  next = dated("review", latest + period, code)
   if period <= 0 {
-    return :broken("{code.text} review on {next} isn't after the last review, {date_at(latest)}")
+    fault = "isn't after the last review, {date_at(latest)}"
+    return :broken(["{next.code} review on {next.date} {fault}"])
   }
 
-  if next > lapses { :waiting([lapse]) } else { :waiting([("review", next, code.text), lapse]) }
+  if next.date > lapse.date { :waiting([lapse]) } else { :waiting([next, lapse]) }
+}
+
+// Returns what becomes of the file at `at`, before any date is put off.
+fn model_standing(samples: [Sample], at: Int, counted: [Logged]) -> Standing {
+  reasons = model_reasons(samples, at)
+  if not reasons.is_empty() { return :rejected(reasons) }
+
+  sample = samples[at]
+  dates = model_dates(sample)
+  faults = model_breaches(dates)
+  if not faults.is_empty() { return :broken(faults) }
+
+  id = sample.id(at)
+  model_after_log(sample.codes(), dates.review, dates.lapse, counted.filter(row => row.id == id))
 }
 
 // Returns the date that's listed with --weekdays.
@@ -144,15 +213,60 @@ fn model_put_off(date: time.Date, ceiling: time.Date) -> time.Date {
   if open_on > ceiling { date } else { open_on }
 }
 
-// Each row comes with the position of the file, or the log's row, that it's about.
-fn model_section(title: Str, columns: Str, rows: [(Int, Text)], noun: Str = "file") -> Text {
-  count = Set.of(rows.map(row => row.0)).size
+fn problem_row(at: Int, id: Str, problem: Str) -> Listed {
+  Listed { at, text: squeeze("{at + 2} {id} {problem}") }
+}
+
+// The report's rows. `outstanding` has every date that a file is waiting for, in the window or not.
+data Lists {
+  outstanding: List<(time.Date, Listed)> = [],
+  broken: List<Listed> = [],
+  rejected: List<Listed> = [],
+  unused: List<Listed>,
+}
+
+fn Lists.add_file(edit self, at: Int, sample: Sample, standing: Standing, puts_off_weekends: Bool) {
+  id = sample.id(at)
+  match standing {
+    :broken(faults) => for fault in faults { @broken.push(problem_row(at, id, fault)) }
+    :rejected(reasons) => for reason in reasons { @rejected.push(problem_row(at, id, reason)) }
+    :waiting(awaited) => for own in awaited {
+      ceiling = model_dates(sample).ceiling.date
+      date = if puts_off_weekends { model_put_off(own.date, ceiling) } else { own.date }
+      @outstanding.push((date, Listed { at, text: "{date} {own.event} {id} {own.code}" }))
+    }
+  }
+}
+
+fn Lists.by_date(self, is_wanted: fn(time.Date) -> Bool) -> List<Listed> {
+  @outstanding
+    .filter(((date, _)) => is_wanted(date))
+    .sorted_by(((date, _)) => date)
+    .map(((_, row)) => row)
+}
+
+fn model_section(title: Str, columns: Str, rows: [Listed], noun: Str = "file") -> Text {
+  count = Set.of(rows.map(row => row.at)).size
   heading = "{title}: {count} {noun}{if count == 1 { "" } else { "s" }}\n"
   if rows.is_empty() {
     heading
   } else {
-    "{heading}{columns}\n{rows.map(row => row.1).join("\n")}\n"
+    "{heading}{columns}\n{rows.map(row => row.text).join("\n")}\n"
   }
+}
+
+fn model_report(lists: Lists, from: time.Date, to: time.Date, has_log: Bool) -> Text {
+  overdue = lists.by_date(date => date < from)
+  due = lists.by_date(date => from <= date and date <= to)
+  sections: List<Text> = [
+    model_section("Overdue before {from}", "Date For File Code", overdue),
+    model_section("Due from {from} to {to}", "Date For File Code", due),
+    model_section("Breaking the rules", "Line File Code Problem", lists.broken),
+    model_section("Rejected", "Line File Problem", lists.rejected),
+    model_section("Log rows not used", "Line File Problem", lists.unused, "row"),
+  ]
+
+  if has_log { sections.join("\n") } else { sections[1..4].join("\n") }
 }
 
 // Returns the whole result of the command, with one space between a table's cells.
@@ -163,81 +277,15 @@ pub fn model_result(
   last: Int,
   puts_off_weekends: Bool,
 ) -> CommandResult {
-  var unused = List<(Int, Text)>(), counted = List<Logged>()
-  for at, row in (logged else []) {
-    if model_problem(row, samples) is some(problem) {
-      unused.push((at, squeeze("{at + 2} {row.id} {problem}")))
-    } else if row.offset is some(offset) and offset <= last {
-      counted.push(row)
-    }
-  }
-
-  var overdue = List<(Int, Text)>()
-  var listed = List<(Int, Text)>(), broken = List<(Int, Text)>(), rejected = List<(Int, Text)>()
+  (counted, unused) = model_sift(logged else [], samples, last)
+  var lists = Lists { unused }
   for at, sample in samples {
-    codes = sample.codes()
-    file = sample.id(at)
-    reasons = model_reasons(samples, at)
-    for reason in reasons { rejected.push((at, squeeze("{at + 2} {file} {reason}"))) }
-    if not reasons.is_empty() { continue }
-
-    soonest = least(codes, code => code.review)
-    longest = least(codes, code => -code.declassify)
-    top = least(codes, code => code.ceiling - 1000 * code.rank)
-    (origin, ceiling) = (date_at(sample.origin), date_at(sample.origin + top.ceiling))
-    review = date_at(sample.origin + soonest.review)
-    release = date_at(sample.origin + longest.declassify)
-
-    var faults = List<Text>()
-    events: List<Dated> = [
-      ("review", review, soonest.text),
-      ("declassification", release, longest.text),
-    ]
-    for (event, date, code) in events {
-      if date < origin {
-        faults.push("{code} {event} on {date} is before the origin, {origin}")
-      }
-
-      if date > ceiling {
-        faults.push("{code} {event} on {date} is past the ceiling of {top.text}, {ceiling}")
-      }
-    }
-
-    if review > release {
-      fault = "is after declassification under {longest.text}, {release}"
-      faults.push("{soonest.text} review on {review} {fault}")
-    }
-
-    for fault in faults { broken.push((at, "{at + 2} {file} {fault}")) }
-    if not faults.is_empty() { continue }
-
-    match model_standing(codes, events[0], events[1], counted.filter(row => row.id == file)) {
-      :broken(fault) => broken.push((at, "{at + 2} {file} {fault}"))
-      :rejected(reason) => rejected.push((at, "{at + 2} {file} {reason}"))
-      :waiting(outstanding) => for (event, computed, code) in outstanding {
-        date = if puts_off_weekends { model_put_off(computed, ceiling) } else { computed }
-        row = (at, "{date} {event} {file} {code}")
-        if date < date_at(first) {
-          overdue.push(row)
-        } else if date <= date_at(last) {
-          listed.push(row)
-        }
-      }
-    }
+    lists.add_file(at, sample, model_standing(samples, at, counted), puts_off_weekends)
   }
 
-  overdue.sort_by(row => copy row.1.first_bytes(10))
-  listed.sort_by(row => copy row.1.first_bytes(10))
-  sections: List<Text> = [
-    model_section("Overdue before {date_at(first)}", "Date For File Code", overdue),
-    model_section("Due from {date_at(first)} to {date_at(last)}", "Date For File Code", listed),
-    model_section("Breaking the rules", "Line File Code Problem", broken),
-    model_section("Rejected", "Line File Problem", rejected),
-    model_section("Log rows not used", "Line File Problem", unused, "row"),
-  ]
-
+  is_clean = lists.broken.is_empty() and lists.rejected.is_empty() and lists.unused.is_empty()
   CommandResult {
-    exit_code: if broken.is_empty() and rejected.is_empty() and unused.is_empty() { 0 } else { 1 },
-    stdout: if logged is none { sections[1..4].join("\n") } else { sections.join("\n") },
+    exit_code: if is_clean { 0 } else { 1 },
+    stdout: model_report(lists, date_at(first), date_at(last), logged is not none),
   }
 }
