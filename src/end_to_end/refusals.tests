@@ -49,6 +49,14 @@ test "a table that can't be read gives no report" with scenarios {
     == refusal("can't read the exemption table: code A is listed twice")
 }
 
+test "a table with no ceilings gives no report" with scenarios {
+  inputs = with_bad_table("code,rank,review_days,declassify_days\nA,1,10,28\n")
+  fault = "ceiling_days: there's no column with this name"
+  hint = "no field matches 'review_days' or 'declassify_days'"
+  expect inputs.run(quarter)
+    == refusal("can't read the exemption table: {fault} ({hint}), on line 1")
+}
+
 // ## Slips that could give a clean but wrong report
 
 test "text under an empty heading gives no report" with scenarios {
@@ -65,8 +73,9 @@ test "text under an empty heading gives no report" with scenarios {
     == refusal("can't read the exemption table: line 2 has text in column 6, which has no heading")
 }
 
+const advice = "has a cell that may hold other rows, so look for a stray quote in column"
+
 test "rows that ditto marks run together give no report" with scenarios {
-  advice = "has a cell that may hold other rows, so look for a stray quote in column"
   export = "file,origin,codes,title\nF1,2027-01-01,A,\"\nF2,2027-01-02,B,\"\n"
   expect Inputs { ..sound, export }.run(quarter)
     == refusal("can't read the export: line 2 {advice} 4")
@@ -89,6 +98,11 @@ test "rows that ditto marks run together give no report" with scenarios {
     == refusal("can't read the exemption table: line 2 {advice} 6")
 }
 
+test "a header that has swallowed the only row gives no report" with scenarios {
+  log = "file,date,action,\"by\nF1\",2027-01-03,released,Desk 1\n"
+  expect Inputs { ..sound, log }.run(quarter) == refusal("can't read the log: line 1 {advice} 4")
+}
+
 test "a misspelled repeat_days gives no report, with a log or without" with scenarios {
   inputs = with_bad_table(two_plain_codes.text.replace("repeat_days", "Repeat_days"))
   expected = refusal(
@@ -107,9 +121,9 @@ test "a code that's in the table twice, unseen, gives no report" with scenarios 
 
 // ## What Python can read, and what it answers
 
-test "an export in the exemption folder is refused" with scenarios {
-  path = "{sound.table.folder}/export.csv"
-  inputs = Inputs { ..sound, other_files: [(path, "file,origin,codes\n")] }
+test "an export in the exemption folder, or below it, is refused" with scenarios {
+  path = "{sound.table.folder}/{each("", "2027/")}export.csv"
+  inputs = Inputs { ..sound, other_files: [(path, sound.export)] }
   expect inputs.run_exactly("{path} --exemptions {sound.table.folder} {year_2000}")
     == refusal("the export is in the exemption folder, which Python can read")
 }

@@ -235,3 +235,47 @@ test "a date that stays on its Sunday is overdue on the Monday" with scenarios {
   expect inputs.run("{window} --weekdays").stdout
     .contains("2000-04-16  declassification  SUN   LOW\n\nDue from 2000-04-17")
 }
+
+const near_ceilings = Table {
+  folder: "testdata/near_ceilings",
+  text: """
+    code,rank,review_days,declassify_days,ceiling_days
+    B,2,0,30,30
+    C,2,0,30,32
+
+    """,
+}
+
+test "only a date whose ceiling allows Monday is saved from being overdue" with scenarios {
+  export = """
+    file,origin,codes
+    SUN,2027-01-01,B
+    SAT,2026-12-31,B
+    MON,2026-12-31,C
+    """
+  log = """
+    file,date,action
+    SUN,2027-01-04,reviewed
+    SAT,2027-01-04,reviewed
+    MON,2027-01-04,reviewed
+    """
+  stdout = """
+    Overdue before 2027-02-01: 2 files
+    Date        For               File  Code
+    2027-01-30  declassification  SAT   B
+    2027-01-31  declassification  SUN   B
+
+    Due from 2027-02-01 to 2027-02-28: 1 file
+    Date        For               File  Code
+    2027-02-01  declassification  MON   C
+
+    Breaking the rules: 0 files
+
+    Rejected: 0 files
+
+    Log rows not used: 0 rows
+
+    """
+  inputs = Inputs { table: near_ceilings, export, log }
+  expect inputs.run("--from 2027-02-01 --to 2027-02-28 --weekdays") == CommandResult { stdout }
+}
