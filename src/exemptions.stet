@@ -59,7 +59,8 @@ fn misspells_repeat_days(heading: Str) -> Bool {
 }
 
 pub fn Exemptions.parse(text: Str) -> Exemptions {
-  headings = sheet.check<Exemption>(text)
+  sheet.refuse_slips<Exemption>(text)
+  headings = sheet.headings(text)
   if headings.first_where(heading => misspells_repeat_days(heading)) is some(heading) {
     fail MisspelledRepeat { heading }
   }

@@ -6,13 +6,18 @@ import ./sheet
 // The id and the origin are as the export has them, and haven't been checked.
 pub data Entry { line: Int, id: Text, origin: Text, codes: List<Text> }
 
-data Row { file: Text, origin: Text, codes: Text }
+data Cells { file: Text, origin: Text, codes: Text }
 
-Row is csv.Csv
+Cells is csv.Csv
 
 pub fn parse(text: Str) -> List<Entry> {
-  sheet.read_rows<Row, Entry>(text, (line, row) => {
-    Entry { line, id: row.file.trim(), origin: row.origin.trim(), codes: split_codes(row.codes) }
+  sheet.read_rows<Cells, Entry>(text, (line, cells) => {
+    Entry {
+      line,
+      id: cells.file.trim(),
+      origin: cells.origin.trim(),
+      codes: split_codes(cells.codes),
+    }
   })
 }
 
