@@ -160,7 +160,7 @@ pub fn sift(rows: [Row], entries: [Entry], last_day: Int) -> Sifted {
       }
     }
 
-    match judge(row, origins) {
+    match verdict_on(row, origins) {
       :unusable(problem) => unused.push(Unused { row, problem })
       :usable(action, day) => if day <= last_day {
         histories.get_or_insert(as_seen(row.id), History {}).record(action, day)
@@ -203,7 +203,7 @@ fn origins_by_id(entries: [Entry]) -> Map<Text, Day?> {
 
 type Verdict = usable(Action, Day) | unusable(Problem)
 
-fn judge(row: Row, origins: Map<Text, Day?>) -> Verdict {
+fn verdict_on(row: Row, origins: Map<Text, Day?>) -> Verdict {
   id = as_seen(row.id)
   if id.is_empty() { return :unusable(:no_id) }
   known_origin = origins.get(id) else return :unusable(:not_in_export)

@@ -47,7 +47,7 @@ spec fn follows_answer(
 }
 
 // Whether the outcome is safe from what a log could do to a file with these dates.
-spec fn is_unharmed(outcome: Outcome, dates: Dates, history: History) -> Bool {
+spec fn keeps_dates_in_sight(outcome: Outcome, dates: Dates, history: History) -> Bool {
   if outcome is :in_log_breach(_) | :rejected(_) { return true }
   if outcome is :released { return history.release is not none }
 
@@ -84,7 +84,7 @@ pub fn update_all(take files: List<File>, logged: Sifted, calculator: Calculator
   claim if succeeds {
     every at, file in old files {
       if file.outcome is :scheduled(dates) {
-        is_unharmed(result[at].outcome, dates, logged.history_of(file.entry.id))
+        keeps_dates_in_sight(result[at].outcome, dates, logged.history_of(file.entry.id))
       }
     }
   }
@@ -102,7 +102,7 @@ pub fn update_all(take files: List<File>, logged: Sifted, calculator: Calculator
 
 fn update(entry: Entry, dates: Dates, history: History, calculator: Calculator) -> Outcome {
   claim if succeeds { follows_log(result, entry, dates, history) }
-  claim if succeeds { is_unharmed(result, dates, history) }
+  claim if succeeds { keeps_dates_in_sight(result, dates, history) }
   claim fails == (Calculators.next_review returned :timed_out | :canceled | :malformed)
 
   if history.release is some(release) {

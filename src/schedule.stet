@@ -289,7 +289,7 @@ fn assess(
   origin = days.parse(entry.origin) else panic("a bad origin was rejected")
   strictest = exemptions.most_restrictive(entry.codes) else panic("bad codes were rejected")
   match calculator.dates(origin, entry.codes) {
-    :ok(dates) => judge(dates, origin, strictest)
+    :ok(dates) => check_dates(dates, origin, strictest)
     :failed(error) => :rejected([:module_failed(error.message)])
     :timed_out | :canceled | :malformed => fail Unanswered { line: entry.line }
   }
@@ -312,7 +312,7 @@ fn rejections(entry: Entry, is_repeated: Bool, exemptions: Exemptions) -> List<R
   reasons
 }
 
-fn judge(dates: Dates, origin: Day, strictest: Exemption) -> Outcome {
+fn check_dates(dates: Dates, origin: Day, strictest: Exemption) -> Outcome {
   ceiling = origin + strictest.ceiling_days
   breaches = rules.breaches(dates, origin, ceiling)
   if breaches.is_empty() { return :scheduled(dates) }

@@ -21,7 +21,7 @@ spec fn is_put_off(before: File, after: File, exemptions: Exemptions) -> Bool {
 
 // Whether it's the same file, waiting for the same events under the same codes, and none is earlier
 // or more than two days later. A file that isn't waiting for any has to be just as it was.
-spec fn is_unharmed(before: File, after: File) -> Bool {
+spec fn is_only_delayed(before: File, after: File) -> Bool {
   if before.outcome is not :scheduled(_) | :reviews_done(_) { return after == before }
   after.entry == before.entry and every event: Event {
     match before.outcome.outstanding(event) {
@@ -37,7 +37,7 @@ spec fn is_unharmed(before: File, after: File) -> Bool {
 pub fn put_off_all(take files: List<File>, exemptions: Exemptions) -> List<File> {
   claim result.size == (old files).size
   claim every at, file in old files { is_put_off(file, result[at], exemptions) }
-  claim every at, file in old files { is_unharmed(file, result[at]) }
+  claim every at, file in old files { is_only_delayed(file, result[at]) }
 
   // No date ends up past its ceiling, and no review after its declassification.
   claim every at, file in old files {
@@ -50,7 +50,7 @@ pub fn put_off_all(take files: List<File>, exemptions: Exemptions) -> List<File>
 
 fn put_off_file(edit file: File, exemptions: Exemptions) {
   claim is_put_off(old file, file, exemptions)
-  claim is_unharmed(old file, file)
+  claim is_only_delayed(old file, file)
   claim if is_safe_to_list(old file, exemptions) { is_safe_to_list(file, exemptions) }
 
   match edit file.outcome {
