@@ -167,10 +167,11 @@ fn unused_section(unused: [Unused]) -> Section {
 
 // Returns the code that produced the date at fault, and what's wrong with that date.
 fn describe_breach(breach: Breach, finding: Finding) -> (Text, Text) {
+  limits = finding.limits
   (event, fault) = match breach {
-    :before_origin(early) => (early, "before the origin, {days.format(finding.origin)}")
+    :before_origin(early) => (early, "before the origin, {days.format(limits.origin)}")
     :past_ceiling(late) =>
-      (late, "past the ceiling of {finding.ceiling_code}, {days.format(finding.ceiling)}")
+      (late, "past the ceiling of {limits.ceiling_code}, {days.format(limits.ceiling)}")
     :review_after_declassification => {
       release = finding.dates.declassification
       (Event.review, "after declassification under {release.code}, {days.format(release.day)}")

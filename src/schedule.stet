@@ -30,14 +30,11 @@ pub fn Outcome.outstanding(self, event: Event) -> read Deadline? {
   }
 }
 
+// The days that a file's dates have to stay between, and the code that sets the ceiling.
+pub data Limits { origin: Day, ceiling: Int, ceiling_code: Text }
+
 // Dates that break the rules, with the limits that they were held to.
-pub data Finding {
-  dates: Dates,
-  origin: Day,
-  ceiling: Int,
-  ceiling_code: Text,
-  breaches: List<Breach>,
-}
+pub data Finding { dates: Dates, limits: Limits, breaches: List<Breach> }
 
 // A reason that a file has no dates at all.
 pub type Rejection =
@@ -97,13 +94,16 @@ spec fn is_on_several_rows(id: Str, entries: [Entry]) -> Bool {
   entries.count(entry => as_seen(entry.id) == as_seen(id)) > 1
 }
 
-// Whether there's nothing wrong with the row.
-spec fn is_sound(entry: Entry, is_repeated: Bool, exemptions: Exemptions) -> Bool {
-  as_seen(entry.id) != ""
-    and not is_repeated
-    and days.parse(entry.origin) is not none
+// Whether the row has what it takes to work out a ceiling.
+pub spec fn has_limits(entry: Entry, exemptions: Exemptions) -> Bool {
+  days.parse(entry.origin) is not none
     and entry.codes.size > 0
     and every code in entry.codes { exemptions.by_code.has(code) }
+}
+
+// Whether there's nothing wrong with the row.
+spec fn is_sound(entry: Entry, is_repeated: Bool, exemptions: Exemptions) -> Bool {
+  as_seen(entry.id) != "" and not is_repeated and has_limits(entry, exemptions)
 }
 
 // Whether the reasons are all that's wrong with the row, and nothing else.
@@ -136,13 +136,13 @@ spec fn passes_on(outcome: Outcome, answer: Calculators.dates) -> Bool {
   }
 }
 
-// Whether the finding's origin is the file's, and its ceiling is that of the file's most
-// restrictive code, which it names.
-spec fn has_own_limits(entry: Entry, finding: Finding, exemptions: Exemptions) -> Bool {
-  named = exemptions.by_code.get(finding.ceiling_code) else return false
-  finding.origin == days.parse(entry.origin)
-    and finding.ceiling == finding.origin + named.ceiling_days
-    and entry.codes.has(finding.ceiling_code)
+// Whether the origin is the file's, and the ceiling is that of the file's most restrictive code,
+// which is named.
+spec fn are_own_limits(entry: Entry, limits: Limits, exemptions: Exemptions) -> Bool {
+  named = exemptions.by_code.get(limits.ceiling_code) else return false
+  limits.origin == days.parse(entry.origin)
+    and limits.ceiling == limits.origin + named.ceiling_days
+    and entry.codes.has(limits.ceiling_code)
     and every code in entry.codes {
       exemptions.by_code.get(code) is some(other)
         and other.rank <= named.rank
@@ -155,10 +155,10 @@ spec fn lists_broken_rules(finding: Finding) -> Bool {
   (review, release) = (finding.dates.review.day, finding.dates.declassification.day)
   every breach: Breach {
     is_broken = match breach {
-      :before_origin(:review) => review < finding.origin
-      :before_origin(:declassification) => release < finding.origin
-      :past_ceiling(:review) => review > finding.ceiling
-      :past_ceiling(:declassification) => release > finding.ceiling
+      :before_origin(:review) => review < finding.limits.origin
+      :before_origin(:declassification) => release < finding.limits.origin
+      :past_ceiling(:review) => review > finding.limits.ceiling
+      :past_ceiling(:declassification) => release > finding.limits.ceiling
       :review_after_declassification => review > release
     }
 
@@ -197,7 +197,7 @@ pub fn assess_all(entries: [Entry], exemptions: Exemptions, calculator: Calculat
   claim if succeeds {
     every file in result {
       if file.outcome is :in_breach(finding) {
-        has_own_limits(file.entry, finding, exemptions) and lists_broken_rules(finding)
+        are_own_limits(file.entry, finding.limits, exemptions) and lists_broken_rules(finding)
       }
     }
   }
@@ -268,7 +268,7 @@ fn assess(
   }
 
   claim if succeeds and result is :in_breach(finding) {
-    has_own_limits(entry, finding, exemptions) and lists_broken_rules(finding)
+    are_own_limits(entry, finding.limits, exemptions) and lists_broken_rules(finding)
   }
 
   claim if succeeds and not is_sound(entry, is_repeated, exemptions) {
@@ -286,10 +286,9 @@ fn assess(
   reasons = rejections(entry, is_repeated, exemptions)
   if not reasons.is_empty() { return :rejected(reasons) }
 
-  origin = days.parse(entry.origin) else panic("a bad origin was rejected")
-  strictest = exemptions.most_restrictive(entry.codes) else panic("bad codes were rejected")
-  match calculator.dates(origin, entry.codes) {
-    :ok(dates) => check_dates(dates, origin, strictest)
+  limits = limits_of(entry, exemptions)
+  match calculator.dates(limits.origin, entry.codes) {
+    :ok(dates) => check_dates(dates, limits)
     :failed(error) => :rejected([:module_failed(error.message)])
     :timed_out | :canceled | :malformed => fail Unanswered { line: entry.line }
   }
@@ -312,9 +311,26 @@ fn rejections(entry: Entry, is_repeated: Bool, exemptions: Exemptions) -> List<R
   reasons
 }
 
-fn check_dates(dates: Dates, origin: Day, strictest: Exemption) -> Outcome {
-  ceiling = origin + strictest.ceiling_days
-  breaches = rules.breaches(dates, origin, ceiling)
-  if breaches.is_empty() { return :scheduled(dates) }
-  :in_breach(Finding { dates, origin, ceiling, ceiling_code: strictest.code, breaches })
+pub fn limits_of(entry: Entry, exemptions: Exemptions) -> Limits {
+  // A row with a bad origin or bad codes is rejected before it gets here. Every caller has to prove
+  // that, so neither panic can happen.
+  proved require has_limits(entry, exemptions)
+
+  claim are_own_limits(entry, result, exemptions)
+  claim every day: Int {
+    is_within_ceiling(entry, day, exemptions) == (day <= result.ceiling)
+  }
+
+  origin = days.parse(entry.origin) else panic("a bad origin was rejected")
+  strictest = exemptions.most_restrictive(entry.codes) else panic("bad codes were rejected")
+  Limits { origin, ceiling: origin + strictest.ceiling_days, ceiling_code: strictest.code }
+}
+
+fn check_dates(dates: Dates, take limits: Limits) -> Outcome {
+  breaches = rules.breaches(dates, limits.origin, limits.ceiling)
+  if breaches.is_empty() {
+    :scheduled(dates)
+  } else {
+    :in_breach(Finding { dates, limits, breaches })
+  }
 }

@@ -24,7 +24,7 @@ test "a file may be declassified on its ceiling" {
 test "the ceiling is the most restrictive code's, even if another code's is later" {
   expect outcomes("F,1970-01-01,LONG;HIGH") is [:in_breach(finding)]
     and finding.breaches == [:past_ceiling(:declassification)]
-    and (finding.ceiling, finding.ceiling_code) == (300, "HIGH")
+    and (finding.limits.ceiling, finding.limits.ceiling_code) == (300, "HIGH")
     and finding.dates.declassification == Deadline { day: 400, code: "LONG" }
 }
 

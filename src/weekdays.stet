@@ -2,9 +2,8 @@
 // been decided, so it can't change what's a breach or which next review is dropped.
 import ./days
 import ./exemptions { Exemptions }
-import ./export { Entry }
 import ./rules { Deadline, Event }
-import ./schedule { File, is_safe_to_list, is_within_ceiling }
+import ./schedule { File, has_limits, is_safe_to_list, is_within_ceiling, limits_of }
 
 // Whether each weekend date has gone to its Monday, if the ceiling allows, and no other has moved.
 spec fn is_put_off(before: File, after: File, exemptions: Exemptions) -> Bool {
@@ -33,8 +32,15 @@ spec fn is_only_delayed(before: File, after: File) -> Bool {
   }
 }
 
+// Only a file that's waiting for a date needs a ceiling.
+spec fn has_needed_ceiling(file: File, exemptions: Exemptions) -> Bool {
+  if file.outcome is :scheduled(_) | :reviews_done(_) { has_limits(file.entry, exemptions) }
+}
+
 // `exemptions` is the table that the files were assessed by.
 pub fn put_off_all(take files: List<File>, exemptions: Exemptions) -> List<File> {
+  proved require every file in files { has_needed_ceiling(file, exemptions) }
+
   claim result.size == (old files).size
   claim every at, file in old files { is_put_off(file, result[at], exemptions) }
   claim every at, file in old files { is_only_delayed(file, result[at]) }
@@ -49,18 +55,20 @@ pub fn put_off_all(take files: List<File>, exemptions: Exemptions) -> List<File>
 }
 
 fn put_off_file(edit file: File, exemptions: Exemptions) {
+  proved require has_needed_ceiling(file, exemptions)
+
   claim is_put_off(old file, file, exemptions)
   claim is_only_delayed(old file, file)
   claim if is_safe_to_list(old file, exemptions) { is_safe_to_list(file, exemptions) }
 
   match edit file.outcome {
     :scheduled(dates) => {
-      ceiling = ceiling_of(file.entry, exemptions)
+      ceiling = limits_of(file.entry, exemptions).ceiling
       put_off(edit dates.review, ceiling)
       put_off(edit dates.declassification, ceiling)
     }
     :reviews_done(declassification) =>
-      put_off(edit declassification, ceiling_of(file.entry, exemptions))
+      put_off(edit declassification, limits_of(file.entry, exemptions).ceiling)
     :in_breach(_) | :rejected(_) | :released | :in_log_breach(_) => {}
   }
 }
@@ -69,12 +77,4 @@ fn put_off_file(edit file: File, exemptions: Exemptions) {
 fn put_off(edit deadline: Deadline, ceiling: Int) {
   delay = days.until_weekday(deadline.day)
   if deadline.day <= ceiling - delay { deadline.day += delay }
-}
-
-fn ceiling_of(entry: Entry, exemptions: Exemptions) -> Int {
-  claim every day: Int { is_within_ceiling(entry, day, exemptions) == (day <= result) }
-
-  origin = days.parse(entry.origin) else panic("a bad origin was rejected")
-  strictest = exemptions.most_restrictive(entry.codes) else panic("bad codes were rejected")
-  origin + strictest.ceiling_days
 }

@@ -1,3 +1,4 @@
+import ./export { Entry }
 import ./rules { Dates }
 import ./schedule { Outcome }
 
