@@ -33,6 +33,9 @@ pub data Sifted { histories: Map<Text, History>, unused: List<Unused> }
 
 pub fn Sifted.history_of(self, id: Str) -> History { @histories.get(as_seen(id)) else History {} }
 
+// Claims call this in place of `history_of`, which a spec function can't suppose will return.
+pub fn Sifted.last_review_of(self, id: Str) -> Day? { @history_of(id).last_review }
+
 // The origin of the file with this id, if it has one row in the export and the origin is valid.
 spec fn sole_origin(id: Str, entries: [Entry]) -> Day? {
   named = entries.filter(entry => as_seen(entry.id) == id)
@@ -118,6 +121,17 @@ spec fn as_unused(row: Row, entries: [Entry]) -> [Unused] {
   if first_problem(row, entries) is some(problem) { [Unused { row, problem }] } else { [] }
 }
 
+// Whether no file that's in the export once is taken to have been reviewed before its origin.
+pub spec fn respects_origins(sifted: Sifted, entries: [Entry]) -> Bool {
+  every entry in entries {
+    if entries.count(other => as_seen(other.id) == as_seen(entry.id)) == 1
+        and days.parse(entry.origin) is some(origin)
+        and sifted.last_review_of(entry.id) is some(day) {
+      origin <= day
+    }
+  }
+}
+
 // Checks each row against the export. One that has no problem counts, unless it's after `last_day`.
 pub fn sift(rows: [Row], entries: [Entry], last_day: Int) -> Sifted {
   // Each row that has a problem is given once, in order, with its first problem. No other is.
@@ -132,14 +146,7 @@ pub fn sift(rows: [Row], entries: [Entry], last_day: Int) -> Sifted {
     is_complete(result.history_of(id), as_seen(id), rows, entries, last_day)
   }
 
-  // A file that's in the export once is never taken to have been reviewed before its origin.
-  claim every entry in entries {
-    if entries.count(other => as_seen(other.id) == as_seen(entry.id)) == 1
-        and days.parse(entry.origin) is some(origin)
-        and result.history_of(entry.id).last_review is some(day) {
-      origin <= day
-    }
-  }
+  claim respects_origins(result, entries)
 
   origins = origins_by_id(entries)
   var histories = Map<Text, History>(), unused = List<Unused>()

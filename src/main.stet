@@ -4,15 +4,16 @@ import grants
 import io
 import system
 import time
-import ./calculator { Calculator, Calculators }
+import ./calculator { Calculators }
 import ./days
 import ./due { Window }
 import ./exemptions { Exemptions }
-import ./export { Entry }
-import ./log { Sifted, Unused }
+import ./export
+import ./log { Unused }
 import ./progress
 import ./report
-import ./schedule { File, Unanswered }
+import ./schedule { File }
+import ./sources { Sources, refuse_if_exposed }
 import ./weekdays
 
 // Lists the files in a registry export that are due for review or declassification, and every file
@@ -35,127 +36,63 @@ Options is cli.Cli {
   log as "--log LOG"
 }
 
-type Failure { message: Text }
-
-fn read_table(folder: grants.Readable) -> (Text, Exemptions) {
-  text = folder.read_text("codes.csv")
-  known = Exemptions.parse(text)
-  (text, known)
-}
-
-fn read_log(path: Path?, entries: [Entry], last_day: Int) -> Sifted? {
-  log.sift(log.parse(io.read_text(try path)), entries, last_day)
-}
-
 // `unused` is none if there's no log.
 data Assessment { files: List<File>, unused: List<Unused>? }
 
-fn assess_export(
-  path: Path,
-  log_path: Path?,
-  folder: grants.Readable,
-  last_day: Int,
-  skips_weekends: Bool,
-) -> Assessment {
-  // Without a log, the files are just as they were assessed. With one, they're brought up to date.
-  // Nothing else changes them, unless their weekend dates are to be put off.
-  claim if succeeds and log_path is none {
-    last schedule.assess_all(_, known, _) returned files
-      and result.files == (if skips_weekends { weekdays.put_off_all(files, known) } else { files })
-      and result.unused is none
-  }
-
-  claim if succeeds and log_path is not none {
-    last progress.update_all returned files
-      and last schedule.assess_all(_, known, _) returned _
-      and result.files == (if skips_weekends { weekdays.put_off_all(files, known) } else { files })
-      and last log.sift returned sifted
-      and result.unused == sifted.unused
-  }
-
-  claim before progress.update_all(files, logged, _) {
-    last schedule.assess_all returned assessed
-      and assessed == files
-      and last log.sift returned sifted
-      and identical(sifted, logged)
-  }
-
-  // A repeat review is never before the origin either.
+// Dates each file, and brings it up to date with the log if there is one.
+fn schedule_files(inputs: Sources) -> List<File> {
+  // Nothing else changes the files.
   claim if succeeds {
-    every file in result.files {
-      if file.outcome is :scheduled(dates) {
-        days.parse(file.entry.origin) is some(origin) and origin <= dates.review.day
-      }
+    if inputs.logged is none {
+      last schedule.assess_all returned assessed and result == assessed
+    } else {
+      last progress.update_all returned updated and result == updated
     }
+  }
+
+  // Whatever the log says, what can be listed still obeys the office's rules.
+  claim if succeeds {
+    every file in result { schedule.is_safe_to_list(file, inputs.exemptions) }
+  }
+
+  files = schedule.assess_all(inputs.entries, inputs.exemptions, inputs.calculator)
+  sifted = inputs.logged else return files
+
+  // A repeat review comes after the latest review, so this is why it isn't before the origin.
+  prove every file in files {
+    if file.outcome is :scheduled(dates) {
+      days.parse(file.entry.origin) is some(origin)
+        and origin <= dates.review.day
+        and (if sifted.last_review_of(file.entry.id) is some(day) { origin <= day })
+    }
+  }
+
+  progress.update_all(files, sifted, inputs.calculator)
+}
+
+// This takes the inputs so that their memory is freed before the report is laid out.
+fn decide_outcomes(take inputs: Sources, puts_off_weekends: Bool) -> Assessment {
+  // The files are just as they were scheduled, unless their weekend dates are to be put off.
+  claim if succeeds {
+    known = (old inputs).exemptions
+    last schedule_files returned files
+      and result.files
+        == (if puts_off_weekends { weekdays.put_off_all(files, known) } else { files })
+      and result.unused == (old inputs).logged?.unused
   }
 
   // Whatever the log and --weekdays do, what can be listed still obeys the office's rules.
   claim if succeeds {
-    last Exemptions.parse returned known
-      and every file in result.files { schedule.is_safe_to_list(file, known) }
+    every file in result.files { schedule.is_safe_to_list(file, (old inputs).exemptions) }
   }
 
-  // Nothing else can go wrong once that's done.
-  claim if log_path is none and schedule.assess_all returned _ { succeeds }
+  // Nothing else can go wrong once the module has answered.
+  claim if (old inputs).logged is none and schedule.assess_all returned _ { succeeds }
   claim if progress.update_all returned _ { succeeds }
 
-  entries = export.parse(io.read_text(path)) catch e {
-    fail Failure { message: "can't read the export: {e}" }
-  }
-
-  logged = read_log(log_path, entries, last_day) catch e {
-    fail Failure { message: "can't read the log: {e}" }
-  }
-
-  (table_text, known) = read_table(folder) catch e {
-    fail Failure { message: "can't read the exemption table: {e}" }
-  }
-
-  python = Calculator.open(folder) catch e {
-    fail Failure { message: "the module can't load the exemption table: {e}" }
-  }
-
-  if python.table_text() != table_text {
-    fail Failure {
-      message: "the exemption table changed while it was being read, so run this again",
-    }
-  }
-
-  var files = schedule.assess_all(entries, known, python) catch e { fail no_answer(e) }
-  if logged is some(sifted) {
-    prove every file in files {
-      if file.outcome is :scheduled(dates) {
-        days.parse(file.entry.origin) is some(origin)
-          and origin <= dates.review.day
-          and (if sifted.history_of(file.entry.id).last_review is some(day) { origin <= day })
-      }
-    }
-
-    files = progress.update_all(files, sifted, python) catch e { fail no_answer(e) }
-  }
-
-  prove every file in files { schedule.is_safe_to_list(file, known) }
-  if skips_weekends { files = weekdays.put_off_all(files, known) }
-  Assessment { files, unused: logged?.unused }
-}
-
-fn no_answer(unanswered: Unanswered) -> Failure {
-  Failure { message: "the module gave no answer for the file on line {unanswered.line}" }
-}
-
-// A pipe or a missing folder may have no full path that the limits let us look up.
-fn is_stored_in(path: Path, folder: Path) -> Bool {
-  io.stat(path)?.kind == :file and io.exists(folder) and io.is_within(path, folder)
-}
-
-fn refuse_if_exposed(name: Str, path: Path, folder: Path) {
-  is_exposed = is_stored_in(path, folder) catch e {
-    fail Failure { message: "can't tell whether the {name} is in the exemption folder: {e}" }
-  }
-
-  if is_exposed {
-    fail Failure { message: "the {name} is in the exemption folder, which Python can read" }
-  }
+  var files = schedule_files(inputs)
+  if puts_off_weekends { files = weekdays.put_off_all(files, inputs.exemptions) }
+  Assessment { files, unused: inputs.logged?.unused }
 }
 
 fn give_up(message: Str) -> u8 { io.report(2, "declass: {system.unquoted_line(message)}") }
@@ -171,7 +108,7 @@ fn main() -> u8 {
   // isn't used, and else with 0.
   claim if cli.report never called and result != 2 {
     last cli.read<Options> returned options
-      and last assess_export returned found
+      and last decide_outcomes returned found
       and io.printed() == report.render(
         Window { first: options.from.day_number(), last: options.to.day_number() },
         found.files,
@@ -181,7 +118,7 @@ fn main() -> u8 {
   }
 
   // Once the files are assessed, only lost output makes it exit with 2.
-  claim if assess_export returned _ and io.write_stdout never failed { result != 2 }
+  claim if decide_outcomes returned _ and io.write_stdout never failed { result != 2 }
 
   // What's assessed is every row that was parsed, against the table that was parsed.
   claim before schedule.assess_all(entries, known, _) {
@@ -192,8 +129,12 @@ fn main() -> u8 {
   }
 
   // The log is used if one was given. All its rows are sifted against the export, up to --to.
-  claim before assess_export(_, log_path, _, _, _) {
-    last cli.read<Options> returned options and (log_path is none) == (options.log is none)
+  claim before decide_outcomes(inputs, _) {
+    last cli.read<Options> returned options
+      and (inputs.logged is none) == (options.log is none)
+      and (if inputs.logged is some(logged) {
+        last log.sift returned sifted and identical(sifted, logged)
+      })
   }
 
   claim before log.sift(rows, entries, last_day) {
@@ -205,9 +146,20 @@ fn main() -> u8 {
       and last_day == options.to.day_number()
   }
 
-  // Dates are put off exactly when --weekdays was given.
-  claim before assess_export(_, _, _, _, skips_weekends) {
-    last cli.read<Options> returned options and skips_weekends == options.weekdays
+  // That sifted log is applied to the files just as they were assessed.
+  claim before progress.update_all(files, logged, _) {
+    last schedule.assess_all returned assessed
+      and assessed == files
+      and last log.sift returned sifted
+      and identical(sifted, logged)
+  }
+
+  // Dates are put off exactly when --weekdays was given, and by the ceilings that were parsed.
+  claim before decide_outcomes(inputs, puts_off_weekends) {
+    last cli.read<Options> returned options
+      and puts_off_weekends == options.weekdays
+      and last Exemptions.parse returned parsed
+      and identical(parsed, inputs.exemptions)
   }
 
   // The ceilings come from the same table as the module's dates.
@@ -235,14 +187,12 @@ fn main() -> u8 {
   // Python could then read the export too.
   folder = grants.readable(options.exemptions.path())
   window = Window { first: options.from.day_number(), last: options.to.day_number() }
-  found = assess_export(
-    options.export.path(),
-    log_path,
-    folder,
-    window.last,
-    options.weekdays,
-  ) catch e {
+  inputs = Sources.read(options.export.path(), log_path, folder, window.last) catch e {
     return give_up(e.message)
+  }
+
+  found = decide_outcomes(inputs, options.weekdays) catch e {
+    return give_up("the module gave no answer for the file on line {e.line}")
   }
 
   io.write_stdout(report.render(window, found.files, found.unused)) catch e {
