@@ -6,7 +6,7 @@ import ./due { Window }
 import ./export { Entry }
 import ./log { Unused }
 import ./rules { Breach, Event, LogBreach }
-import ./schedule { File, Finding, Rejection }
+import ./schedule { File, Finding, Outcome, Rejection }
 import ./spelling { spell_out }
 
 // One of the report's lists. A file may have several rows, but is counted once.
@@ -82,7 +82,7 @@ spec fn breach_rows(file: File) -> [List<Text>] {
       :repeat_too_soon(review, _) => review.code
     }
 
-    return [["{file.entry.line}", file.entry.id, code, describe_log_breach(breach).1]]
+    return [["{file.entry.line}", file.entry.id, code, describe_log_breach(breach).problem]]
   }
 
   :in_breach(finding) = file.outcome else return []
@@ -93,7 +93,7 @@ spec fn breach_rows(file: File) -> [List<Text>] {
       else => finding.dates.review.code
     }
 
-    ["{file.entry.line}", file.entry.id, code, describe_breach(breach, finding).1]
+    ["{file.entry.line}", file.entry.id, code, describe_breach(breach, finding).problem]
   })
 }
 
@@ -105,18 +105,9 @@ fn breach_section(files: [File]) -> Section {
 
   var section = Section {}
   for file in files {
-    if file.outcome is :in_log_breach(breach) {
-      section.count += 1
-      (code, problem) = describe_log_breach(breach)
-      section.rows.push(["{file.entry.line}", file.entry.id, code, problem])
-    }
-
-    :in_breach(finding) = file.outcome else continue
+    faults = faults_of(file.outcome) else continue
     section.count += 1
-    for breach in finding.breaches {
-      (code, problem) = describe_breach(breach, finding)
-      section.rows.push(["{file.entry.line}", file.entry.id, code, problem])
-    }
+    section.rows.append(faults.map(fault => fault.row(file.entry)))
   }
 
   section
@@ -165,10 +156,24 @@ fn unused_section(unused: [Unused]) -> Section {
   Section { count: unused.size, noun: "row", rows }
 }
 
-// Returns the code that produced the date at fault, and what's wrong with that date.
-fn describe_breach(breach: Breach, finding: Finding) -> (Text, Text) {
+// A breach of either kind, as the report gives it: the code that produced the date at fault, and
+// what's wrong with that date.
+data Fault { code: Text, problem: Text }
+
+fn Fault.row(self, entry: Entry) -> List<Text> { ["{entry.line}", entry.id, @code, @problem] }
+
+// Returns none if the file isn't in breach.
+fn faults_of(outcome: Outcome) -> List<Fault>? {
+  match outcome {
+    :in_breach(finding) => finding.breaches.map(breach => describe_breach(breach, finding))
+    :in_log_breach(breach) => [describe_log_breach(breach)]
+    :scheduled(_) | :rejected(_) | :reviews_done(_) | :released => none
+  }
+}
+
+fn describe_breach(breach: Breach, finding: Finding) -> Fault {
   limits = finding.limits
-  (event, fault) = match breach {
+  (event, wrong) = match breach {
     :before_origin(early) => (early, "before the origin, {days.format(limits.origin)}")
     :past_ceiling(late) =>
       (late, "past the ceiling of {limits.ceiling_code}, {days.format(limits.ceiling)}")
@@ -179,21 +184,21 @@ fn describe_breach(breach: Breach, finding: Finding) -> (Text, Text) {
   }
 
   deadline = finding.dates.of(event)
-  (deadline.code, "{event.name} on {days.format(deadline.day)} is {fault}")
+  Fault { code: deadline.code, problem: "{event.name} on {days.format(deadline.day)} is {wrong}" }
 }
 
-fn describe_log_breach(breach: LogBreach) -> (Text, Text) {
+fn describe_log_breach(breach: LogBreach) -> Fault {
   match breach {
     :unreviewed_release(release, declassification) => {
       (released, lapses) = (days.format(release), days.format(declassification.day))
-      (
-        declassification.code,
-        "released on {released} with no review, before declassification on {lapses}",
-      )
+      Fault {
+        code: declassification.code,
+        problem: "released on {released} with no review, before declassification on {lapses}",
+      }
     }
     :repeat_too_soon(review, last_review) => {
       (next, last) = (days.format(review.day), days.format(last_review))
-      (review.code, "review on {next} isn't after the last review, {last}")
+      Fault { code: review.code, problem: "review on {next} isn't after the last review, {last}" }
     }
   }
 }
